@@ -1,0 +1,16 @@
+// What every node knows about the two clusters before the stream begins.
+
+pub type Positive = Size where it >= 1
+
+pub data Clusters {
+  senders: Positive,
+  receivers: Positive,
+  // How many receivers could be lying. Nobody knows which, or whether any really are.
+  max_liars: Positive,
+} where can_outvote(receivers, max_liars)
+
+// The honest receivers have to make a quorum by themselves, since the liars may say nothing.
+pub fn can_outvote(receivers: Size, max_liars: Size) -> Bool { receivers - max_liars > max_liars }
+
+// Any group of receivers this large has an honest one in it.
+pub fn Clusters.quorum(self) -> Int { @max_liars + 1 }
