@@ -14,3 +14,5 @@ pub fn can_outvote(receivers: Size, max_liars: Size) -> Bool { receivers - max_l
 
 // Any group of receivers this large has an honest one in it.
 pub fn Clusters.quorum(self) -> Int { @max_liars + 1 }
+
+pub type Node = sender(Size) | receiver(Size)
