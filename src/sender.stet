@@ -1,0 +1,66 @@
+// The rules that each node in the county's cluster follows. Every sender watches every entry, so
+// the next in line can take over a lost one without the senders talking to each other.
+import ./backlog { Backlog }
+import ./clusters { Clusters }
+import ./county { Entry, Position }
+import ./flight { Flight }
+import ./message { Outgoing, Purpose }
+import ./report { Report, window }
+import ./rotation
+import ./timing { Tick }
+
+pub type Sender {
+  clusters: Clusters,
+  id: Size,
+  pub readonly backlog: Backlog,
+  flights: List<Flight> = [],
+  next_to_launch: Position = 0,
+}
+
+pub fn Sender.new(clusters: Clusters, id: Size) -> Sender {
+  require id < clusters.senders
+
+  Sender { clusters, id, backlog: Backlog.new(clusters) }
+}
+
+pub fn Sender.commit(edit self, entry: Entry) { @backlog.add(entry) }
+
+// Puts as many entries in flight as the window allows, and sends this sender's part of them.
+pub fn Sender.tick(edit self, now: Tick) -> List<Outgoing> {
+  var outgoing = List<Outgoing>()
+  end = min(@backlog.committed(), @backlog.discarded + window)
+  for position in max(@next_to_launch, @backlog.discarded)..end {
+    flight = Flight.new(position, now)
+    if @own_turn(flight) is some(send) { outgoing.push(send) }
+    @flights.push(flight)
+  }
+
+  @next_to_launch = end
+  outgoing
+}
+
+// Discards what the report makes delivered, and returns the resends that fall to this sender.
+pub fn Sender.hear(edit self, receiver: Size, report: Report, now: Tick) -> List<Outgoing> {
+  @backlog.confirm(receiver, report.progress)
+  discarded = @backlog.discarded
+  @flights.retain(flight => flight.position >= discarded)
+
+  var outgoing = List<Outgoing>()
+  for at in 0..@flights.size {
+    if not report.lacks(@flights[at].position) { continue }
+    is_lost = @flights[at].complain(@clusters, receiver, now)
+    if is_lost and @own_turn(@flights[at]) is some(resend) { outgoing.push(resend) }
+  }
+
+  outgoing
+}
+
+// Returns none if the flight's current attempt is another sender's job.
+fn Sender.own_turn(self, flight: Flight) -> Outgoing? {
+  route = rotation.route(@clusters, flight.position, flight.attempt)
+  if route.sender != @id { return none }
+
+  entry = @backlog.get(flight.position) else panic("a flight ends when its entry is discarded")
+  purpose: Purpose = if flight.attempt == 0 { :first } else { :resend }
+  Outgoing { to: :receiver(route.receiver), message: :entry(entry, purpose) }
+}
