@@ -16,3 +16,26 @@ pub fn can_outvote(receivers: Size, max_liars: Size) -> Bool { receivers - max_l
 pub fn Clusters.quorum(self) -> Int { @max_liars + 1 }
 
 pub type Node = sender(Size) | receiver(Size)
+
+pub Node is Shown {
+  fn text(self) -> Text {
+    match self {
+      :sender(id) => "s{id}"
+      :receiver(id) => "r{id}"
+    }
+  }
+}
+
+pub fn Node.parse(text: Str) -> Node? {
+  if text.strip_prefix("s") is some(digits) { return :sender(try parse_size(digits)) }
+  :receiver(try parse_size(try text.strip_prefix("r")))
+}
+
+pub fn parse_size(digits: Str) -> Size? { Size.of(try digits.parse_digits(10)) }
+
+pub fn Clusters.has(self, node: Node) -> Bool {
+  match node {
+    :sender(id) => id < @senders
+    :receiver(id) => id < @receivers
+  }
+}

@@ -1,0 +1,27 @@
+fn parsed(text: Str) -> Cut { Cut.read(text) else panic("the test's cut is valid") }
+
+test "a cut prints as it was written" {
+  text = each("s0", "r12", "s0-r1", "r0-r1@10..", "r2@0..50")
+  expect "{parsed(text)}" == text
+}
+
+test "what isn't a cut is refused" {
+  text = each("", "s", "x1", "s-1", "s0-", "s0-s0", "s0@", "s0@5", "s0@..5", "s0@5..5", "s0@1..x")
+  expect Cut.read(text) is none
+}
+
+test "a link is cut in both directions, from its first tick until it heals" {
+  cut = parsed("s0-r1@10..20")
+  for now in 0..30 {
+    expect cut.blocks(:sender(0), :receiver(1), now) == (10 <= now < 20)
+    expect cut.blocks(:receiver(1), :sender(0), now) == (10 <= now < 20)
+    expect not cut.blocks(:sender(0), :receiver(0), now)
+    expect not cut.blocks(:receiver(0), :receiver(1), now)
+  }
+}
+
+test "a node that's cut off loses all of its links, and no others" {
+  cut = parsed("r1")
+  expect cut.blocks(:sender(3), :receiver(1), 0) and cut.blocks(:receiver(1), :receiver(2), 99)
+  expect not cut.blocks(:sender(1), :receiver(2), 0)
+}
