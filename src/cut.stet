@@ -18,6 +18,10 @@ pub fn Cut.blocks(self, a: Node, b: Node, now: Tick) -> Bool {
   (a, b) == (@node, other) or (b, a) == (@node, other)
 }
 
+pub fn Cut.isolates_for_good(self, node: Node) -> Bool {
+  @node == node and @other is none and @healed is none
+}
+
 pub Cut is Shown {
   fn text(self) -> Text {
     link = if @other is some(other) { "{@node}-{other}" } else { "{@node}" }

@@ -2,6 +2,8 @@
 import ./address { Address, Change, Resident }
 import ./clusters { Clusters }
 import ./county { County, Entry }
+import ./cut { Cut }
+import ./scenario { Scenario }
 
 // A committed stream in which entry n moves resident n % 3 to house n.
 pub fn stream(size: Size) -> List<Entry> {
@@ -12,3 +14,12 @@ pub fn stream(size: Size) -> List<Entry> {
 }
 
 pub const four_by_four = Clusters { senders: 4, receivers: 4, max_liars: 1 }
+
+pub fn calm(entries: Size) -> Scenario {
+  Scenario { clusters: four_by_four, entries, rate: 4, seed: 1, give_up: 5000 }
+}
+
+// Reads cuts that are separated by spaces.
+pub fn cuts(text: Str) -> List<Cut> {
+  text.words().map(word => Cut.read(word) else panic("the test's cut is valid"))
+}

@@ -1,0 +1,22 @@
+// Measures how much of the stream has been applied by every receiver that a run waits for, and how
+// long after its commit each entry got that far.
+import ./scenario { Scenario }
+import ./timing { Tick }
+
+pub data Coverage { entries: Size = 0, total_delay: Int = 0, worst_delay: Int = 0 }
+
+// `progress` has the number of entries that each receiver has applied.
+pub fn Coverage.observe(edit self, scenario: Scenario, progress: [Size], now: Tick) {
+  var least = scenario.entries
+  for id, applied in progress {
+    if scenario.waits_for(:receiver(id)) { least = min(least, applied) }
+  }
+
+  for position in @entries..least {
+    delay = now - scenario.commit_time(position)
+    @total_delay += delay
+    @worst_delay = max(@worst_delay, delay)
+  }
+
+  @entries = least
+}

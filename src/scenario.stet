@@ -1,0 +1,39 @@
+// Everything that decides how a simulated run goes. The same scenario always gives the same run.
+import random
+import ./address
+import ./clusters { Clusters, Node, Positive }
+import ./county { County, Entry, Position }
+import ./cut { Cut }
+import ./network { Network, Percent }
+import ./timing { Tick }
+
+pub data Scenario {
+  clusters: Clusters,
+  entries: Size,
+  // How many entries the county commits on each tick.
+  rate: Positive,
+  seed: Int,
+  loss: Percent = 0,
+  cuts: List<Cut> = [],
+  // How many ticks without progress end the run.
+  give_up: Positive,
+}
+
+// Each has its own random numbers, so that adding a fault doesn't change the county's stream.
+pub type Chance = changes | links
+
+pub fn Scenario.rng(self, chance: Chance) -> random.Rng { random.stream(@seed, Int(chance)) }
+
+pub fn Scenario.stream(self) -> List<Entry> {
+  var source = County.new(), rng = @rng(:changes)
+  List.filled_by(@entries, _ => source.commit(address.made_up_change(edit rng)))
+}
+
+pub fn Scenario.commit_time(self, position: Position) -> Tick { position / @rate }
+
+pub fn Scenario.network(self) -> Network { Network.new(@loss, @cuts, @rng(:links)) }
+
+// A node that's cut off for good is as good as crashed, so a run doesn't wait for it.
+pub fn Scenario.waits_for(self, node: Node) -> Bool {
+  not @cuts.any(cut => cut.isolates_for_good(node))
+}
