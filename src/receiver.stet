@@ -1,35 +1,67 @@
 // The rules that each honest node in the state's cluster follows.
 import ./clusters { Clusters, Node }
-import ./county { Entry }
+import ./county { Entry, Position }
 import ./message { Message, Outgoing }
 import ./replica { Replica }
-import ./report { Report }
-import ./timing { Tick }
+import ./report { Report, window }
+import ./timing { Tick, repair_interval }
 
 pub type Receiver {
   clusters: Clusters,
   id: Size,
   pub readonly replica: Replica,
   pub readonly forgeries_refused: Size = 0,
+  // What this receiver had at the latest round of repairs, and at the round before that.
+  latest_round: Report,
+  previous_round: Report,
 }
 
 pub fn Receiver.new(clusters: Clusters, id: Size) -> Receiver {
   require id < clusters.receivers
 
-  Receiver { clusters, id, replica: Replica.new() }
+  replica = Replica.new()
+  empty = Report.of(replica)
+  Receiver { clusters, id, replica, latest_round: empty, previous_round: empty }
 }
 
 pub fn Receiver.hear(edit self, from: Node, message: Message) -> List<Outgoing> {
   match message {
     :entry(entry, _) => @accept(from, entry)
-    :report(_) => []
+    :report(report) => @repair(from, report)
   }
 }
 
-// Reports to a different sender on each tick.
-pub fn Receiver.tick(self, now: Tick) -> List<Outgoing> {
-  sender = (@id + now) % @clusters.senders
-  [Outgoing { to: :sender(sender), message: :report(Report.of(@replica)) }]
+// Reports to a different sender on each tick, and to a different peer in each round of repairs.
+pub fn Receiver.tick(edit self, now: Tick) -> List<Outgoing> {
+  // An honest receiver confirms exactly what it has applied.
+  claim every sent in result {
+    sent.message is :report(said) and said.progress == @replica.applied.size
+  }
+
+  report = Report.of(@replica)
+  var listeners: List<Node> = [:sender((@id + now) % @clusters.senders)]
+  if now % repair_interval == 0 {
+    @previous_round = replace(edit @latest_round, report)
+    listeners.push(@peer(now / repair_interval))
+  }
+
+  listeners.map(to => Outgoing { to, message: :report(report) })
+}
+
+// The senders discard an entry once a quorum has it, so the rest can only get it from a peer. An
+// entry that came since the previous round is left out, as its share may still be on the way.
+fn Receiver.repair(self, peer: Node, report: Report) -> List<Outgoing> {
+  var repairs = List<Outgoing>()
+  for offset in 0..window {
+    // A liar's progress may be so high that its window runs past the last possible position.
+    position = Position.of(report.progress + offset) else break
+    if report.lacks(position) and @previous_round.holds(position) {
+      entry = @replica.get(position) else panic("a replica never forgets an entry")
+      repairs.push(Outgoing { to: peer, message: :entry(entry, :repair) })
+    }
+  }
+
+  repairs
 }
 
 // Only the receiver that a sender chose passes an entry on, so it isn't echoed around the cluster.

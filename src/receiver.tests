@@ -36,3 +36,34 @@ test "reports go to each sender in turn" {
     expect outgoing.message is :report(Report { progress: 1, .. })
   }
 }
+
+test "each round of repairs asks the next peer" {
+  var receiver = Receiver.new(four_by_four, 2), asked = List<Node>()
+  for now in 0..4 * repair_interval {
+    asked += receiver.tick(now).map(outgoing => outgoing.to).filter(to => to is :receiver(_))
+  }
+
+  expect asked == [:receiver(3), :receiver(0), :receiver(1), :receiver(3)]
+}
+
+test "a peer's gaps are filled, even with entries that still wait, once a share is overdue" {
+  entries = stream(4)
+  var receiver = Receiver.new(four_by_four, 2)
+  for position in [0, 1, 3] {
+    _ = receiver.hear(:sender(0), :entry(entries[position], :first))
+  }
+
+  request = Message.report(Report { progress: 1, gaps: [true; window] })
+  _ = receiver.tick(0)
+  expect receiver.hear(:receiver(0), request).is_empty()
+
+  _ = receiver.tick(repair_interval)
+  expect receiver.hear(:receiver(0), request)
+    == [1, 3].map(at => Outgoing { to: :receiver(0), message: :entry(entries[at], :repair) })
+}
+
+test "a peer that claims the highest possible progress gets nothing" {
+  var receiver = Receiver.new(four_by_four, 2)
+  boast = Report { progress: 1 << 56, gaps: [true; window] }
+  expect receiver.hear(:receiver(0), :report(boast)).is_empty()
+}

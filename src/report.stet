@@ -28,3 +28,8 @@ pub fn Report.of(replica: Replica) -> Report {
 // The gaps go on past the last entry that arrived. That's how senders learn that the end of the
 // stream was lost, when no later entry can give it away.
 pub fn Report.lacks(self, position: Position) -> Bool { @gaps.get(position - @progress) == true }
+
+// Beyond its window, a report neither holds nor lacks an entry.
+pub fn Report.holds(self, position: Position) -> Bool {
+  position < @progress or @gaps.get(position - @progress) == false
+}

@@ -21,7 +21,7 @@ test "when nothing goes wrong, each entry crosses once" {
 
   // At the higher rate, the stream overflows the window.
   world = completed(Scenario { ..calm(300), clusters, rate: each(4, 1000) })
-  expect world.sent(:first) == 300 and world.sent(:resend) == 0
+  expect world.sent(:first) == 300 and world.sent(:resend) == 0 and world.sent(:repair) == 0
   expect world.sent(:share) == 300 * (clusters.receivers - 1)
   expect world.senders.all(sender => sender.backlog.discarded == 300)
   expect world.network.traffic.total(:between_clusters).lost == 0
@@ -47,4 +47,21 @@ test "if only one receiver can be reached, the run stalls and the senders keep e
   var world = Simulator.new(Scenario { ..calm(8), cuts: cuts("r1 r2 r3"), give_up: 100 })
   expect world.run() == :stalled
   expect world.receivers[0].replica.applied.size == 1 and world.delivered() == 0
+}
+
+test "a receiver that comes back after the senders discarded everything catches up" {
+  world = completed(Scenario { ..calm(300), cuts: cuts("r3@0..300") })
+  expect world.sent(:repair) == 300
+}
+
+test "entries find their way along a chain of receivers" {
+  _ = completed(Scenario { ..calm(100), cuts: cuts("r0-r2 r0-r3 r1-r3") })
+}
+
+test "one sender with links to two receivers is enough" {
+  _ = completed(Scenario { ..calm(100), cuts: cuts("s0 s1 s2 s3-r0 s3-r1") })
+}
+
+test "the stream gets through when half of all messages are lost" {
+  _ = completed(Scenario { ..calm(100), loss: 50, seed: each(1..=3) })
 }

@@ -20,3 +20,6 @@ pub fn patience(clusters: Clusters) -> Int {
   skew = clusters.senders + crossing.slowest - crossing.fastest
   round_trip + skew
 }
+
+// How often a receiver asks a peer to fill its gaps. This leaves time for the last answer to come.
+pub const repair_interval = 2 * Distance.inside_cluster.slowest
