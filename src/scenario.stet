@@ -4,6 +4,7 @@ import ./address
 import ./clusters { Clusters, Node, Positive }
 import ./county { County, Entry, Position }
 import ./cut { Cut }
+import ./liar { Liar, Lie }
 import ./network { Network, Percent }
 import ./timing { Tick }
 
@@ -15,12 +16,14 @@ pub data Scenario {
   seed: Int,
   loss: Percent = 0,
   cuts: List<Cut> = [],
+  // There may be more of these than the clusters allow for, to show what goes wrong then.
+  liars: List<Liar> = [],
   // How many ticks without progress end the run.
   give_up: Positive,
 }
 
 // Each has its own random numbers, so that adding a fault doesn't change the county's stream.
-pub type Chance = changes | links
+pub type Chance = changes | links | lies
 
 pub fn Scenario.rng(self, chance: Chance) -> random.Rng { random.stream(@seed, Int(chance)) }
 
@@ -33,7 +36,13 @@ pub fn Scenario.commit_time(self, position: Position) -> Tick { position / @rate
 
 pub fn Scenario.network(self) -> Network { Network.new(@loss, @cuts, @rng(:links)) }
 
-// A node that's cut off for good is as good as crashed, so a run doesn't wait for it.
+pub fn Scenario.lie_of(self, node: Node) -> Lie? {
+  @liars.first_where(liar => node == :receiver(liar.receiver))?.lie
+}
+
+pub fn Scenario.is_honest(self, node: Node) -> Bool { @lie_of(node) is none }
+
+// A run doesn't wait for a liar, or for a node that's cut off for good, as if it had crashed.
 pub fn Scenario.waits_for(self, node: Node) -> Bool {
-  not @cuts.any(cut => cut.isolates_for_good(node))
+  @is_honest(node) and not @cuts.any(cut => cut.isolates_for_good(node))
 }

@@ -1,6 +1,7 @@
 // Runs both clusters on the simulated network, one tick at a time.
+import random { Rng }
 import ./clusters { Node }
-import ./county { Entry }
+import ./county { Entry, Position }
 import ./coverage { Coverage }
 import ./message { Outgoing }
 import ./network { Envelope, Network }
@@ -9,7 +10,11 @@ import ./scenario { Scenario }
 import ./sender { Sender }
 import ./timing { Tick }
 
-pub type Ending = complete | stalled
+pub type Ending =
+  | complete
+  | stalled
+  // A sender discarded this entry before any honest receiver applied it. That takes too many liars.
+  | betrayed(Position)
 
 pub type Simulator {
   pub readonly scenario: Scenario,
@@ -20,6 +25,7 @@ pub type Simulator {
   pub readonly coverage: Coverage = Coverage {},
   pub readonly committed: Size = 0,
   pub readonly now: Tick = 0,
+  liars_rng: Rng,
 }
 
 pub fn Simulator.new(scenario: Scenario) -> Simulator {
@@ -30,6 +36,7 @@ pub fn Simulator.new(scenario: Scenario) -> Simulator {
     network: scenario.network(),
     senders: List.filled_by(clusters.senders, id => Sender.new(clusters, id)),
     receivers: List.filled_by(clusters.receivers, id => Receiver.new(clusters, id)),
+    liars_rng: scenario.rng(:lies),
   }
 }
 
@@ -40,6 +47,8 @@ pub fn Simulator.run(edit self) -> Ending {
 
     before = @work_done()
     @step()
+    if @delivered() > @best_honest_progress() { return :betrayed(@best_honest_progress()) }
+
     idle_ticks = if @work_done() > before { 0 } else { idle_ticks + 1 }
   }
 
@@ -49,6 +58,15 @@ pub fn Simulator.run(edit self) -> Ending {
 // How many entries a quorum has confirmed to at least one sender.
 pub fn Simulator.delivered(self) -> Size {
   @senders.map(sender => sender.backlog.discarded).max() else panic("a cluster has a sender")
+}
+
+fn Simulator.best_honest_progress(self) -> Size {
+  var best = 0
+  for id, receiver in @receivers {
+    if @scenario.is_honest(:receiver(id)) { best = max(best, receiver.replica.applied.size) }
+  }
+
+  best
 }
 
 fn Simulator.is_complete(self) -> Bool {
@@ -97,5 +115,12 @@ fn Simulator.deliver(edit self, envelope: Envelope) {
 }
 
 fn Simulator.send(edit self, from: Node, messages: [Outgoing]) {
-  for outgoing in messages { @network.send(from, outgoing, @now) }
+  for truth in messages {
+    var outgoing = truth
+    if @scenario.lie_of(from) is some(lie) {
+      outgoing.message = lie.distort(truth.message, edit @liars_rng) else continue
+    }
+
+    @network.send(from, outgoing, @now)
+  }
 }

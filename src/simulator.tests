@@ -1,4 +1,6 @@
 import ./clusters { Clusters }
+import ./cut { Cut }
+import ./liar { Liar, Lie }
 import ./samples { calm, cuts }
 import ./traffic { Kind }
 
@@ -64,4 +66,85 @@ test "one sender with links to two receivers is enough" {
 
 test "the stream gets through when half of all messages are lost" {
   _ = completed(Scenario { ..calm(100), loss: 50, seed: each(1..=3) })
+}
+
+fn with_liar(lie: Lie) -> Scenario { Scenario { ..calm(96), liars: [Liar { receiver: 0, lie }] } }
+
+test "each entry that a liar keeps to itself is resent once" {
+  lie = each(Lie.boast, :forge, :mute)
+  world = completed(with_liar(lie))
+  expect world.sent(:resend) == 96 / 4
+  expect (world.receivers[1].forgeries_refused > 0) == (lie is :forge)
+}
+
+test "false gaps cause no resends" { expect completed(with_liar(:deny)).sent(:resend) == 0 }
+
+test "senders that hear only the liar discard nothing" {
+  var world = Simulator.new(Scenario { ..with_liar(:boast), cuts: cuts("r1 r2 r3"), give_up: 100 })
+  expect world.run() == :stalled and world.delivered() == 0
+}
+
+test "what the liar and one honest receiver confirmed still reaches the others" {
+  liars = [Liar { receiver: 1, lie: :boast }]
+  var world = Simulator.new(Scenario { ..calm(1), liars, cuts: cuts("r2@0..100 r3@0..100") })
+  while world.now < 100 { world.step() }
+  expect world.senders.all(sender => sender.backlog.discarded == 1)
+  expect world.receivers[2..].all(receiver => receiver.replica.applied.is_empty())
+
+  expect world.run() == :complete
+  expect world.sent(:repair) == 2 and world.sent(:resend) == 0
+}
+
+test "two liars lose an entry, unless the clusters allow for two" {
+  liars = [Liar { receiver: 0, lie: :boast }, Liar { receiver: 1, lie: :boast }]
+  var world = Simulator.new(Scenario { ..calm(96), liars })
+  expect world.run() == :betrayed(0)
+
+  clusters = Clusters { senders: 4, receivers: 5, max_liars: 2 }
+  _ = completed(Scenario { ..calm(96), liars, clusters })
+}
+
+type Few = Int where 0 <= it <= 3
+type Dozens = Int where 0 <= it <= 40
+data Outage { node: Node, other: Node?, from: Dozens, ticks: Dozens }
+
+// Maps any node to one that the clusters have.
+fn member(clusters: Clusters, node: Node) -> Node {
+  match node {
+    :sender(id) => :sender(id % clusters.senders)
+    :receiver(id) => :receiver(id % clusters.receivers)
+  }
+}
+
+data Storm {
+  seed: Int,
+  entries: Dozens,
+  loss: Dozens,
+  crashed_senders: Few,
+  spare_senders: Few,
+  spare_receivers: Few,
+  lie: Lie,
+  second_lie: Lie?,
+  outages: List<Outage>,
+}
+
+test "the stream survives any mix of liars, crashed senders, outages and loss" (storm: Storm) {
+  var liars: List<Liar> = [Liar { receiver: 1, lie: storm.lie }]
+  if storm.second_lie is some(lie) { liars.push(Liar { receiver: 4, lie }) }
+  clusters = Clusters {
+    senders: 1 + storm.crashed_senders + storm.spare_senders,
+    receivers: 2 * liars.size + 1 + storm.spare_receivers,
+    max_liars: liars.size,
+  }
+
+  crashes = List.filled_by(storm.crashed_senders, id => Cut { node: :sender(id), from: 3 * id })
+  outages = storm.outages.map(outage => Cut {
+    node: member(clusters, outage.node),
+    other: outage.other.map(other => member(clusters, other)),
+    from: outage.from,
+    healed: outage.from + outage.ticks,
+  })
+
+  Storm { entries, seed, loss, .. } = storm
+  _ = completed(Scenario { ..calm(entries), clusters, seed, loss, liars, cuts: crashes + outages })
 }
