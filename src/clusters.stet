@@ -1,6 +1,6 @@
 // What every node knows about the two clusters before the stream begins.
 
-pub type Positive = Size where it >= 1
+pub type Positive = Int where 1 <= it <= 1 << 56  // Any Size but 0.
 
 pub data Clusters {
   senders: Positive,

@@ -1,0 +1,84 @@
+// These tests run the real main on a simulated machine.
+import server/scenarios { CommandResult, run_command }
+
+fn with_tool(scene: fn()) { scenarios.run(main, autostart: false, scene) }
+
+test "a run reports its delivery, its traffic and the comparison" with scenarios {
+  expected = """
+    Complete after 61 ticks.
+    Entries delivered (confirmed by at least 2 receivers): 16 of 16
+
+    s0 (cut off)      discarded 0, keeps 16
+    s1                discarded 16, keeps 0
+    s2                discarded 16, keeps 0
+    s3                discarded 16, keeps 0
+    r0                applied 16, has 16 on the register, refused 13 as forged
+    r1                applied 16, has 16 on the register, refused 14 as forged
+    r2 (liar: forge)  applied 16, has 16 on the register
+    r3                applied 16, has 16 on the register, refused 12 as forged
+
+    Traffic               messages  lost   bytes
+    between clusters           268    65  17,056
+      first sends               16     4   4,864
+      resends                    8     0   2,432
+      reports to senders       244    61   9,760
+    among receivers            151     0  29,008
+      shares                    60     0  18,240
+      repairs                   27     0   8,208
+      reports to peers          64     0   2,560
+
+    Compared                      this protocol  all to all
+    entries applied everywhere               16          16
+    copies between clusters                  24         256
+    messages between clusters               268         256
+    bytes between clusters               17,056      77,824
+    bytes among receivers                29,008           0
+    delay in ticks, mean / worst      44.8 / 53     4.9 / 6
+
+    """
+  with_tool(() => {
+    expect run_command("--entries 16 --cut s0 --liar r2:forge")
+      == CommandResult { stdout: expected }
+  })
+}
+
+test "a stalled run exits with 1" with scenarios {
+  with_tool(() => {
+    outcome = run_command("--entries 8 --loss 100 --give-up 30")
+    expect outcome.exit_code == 1
+    expect outcome.stdout.starts_with("Gave up after 30 ticks, with no progress for 30 ticks.\n")
+    expect outcome.stdout.contains("s3  discarded 0, keeps 8\n")
+  })
+}
+
+test "a run with too many liars exits with 3" with scenarios {
+  with_tool(() => {
+    outcome = run_command("--entries 8 --liar r0:boast --liar r1:boast")
+    expect outcome.exit_code == 3
+    expect outcome.stdout.contains("entry 0 was discarded before any honest receiver applied it.")
+  })
+}
+
+table Mistake      | arguments: Str                              | message: Str {
+  few_receivers    | "--max-liars 2"                             | "--max-liars 2 needs at least 5 receivers"
+  no_liars         | "--max-liars 0"                             | "--max-liars"
+  no_senders       | "--senders 0"                               | "--senders"
+  high_loss        | "--loss 101"                                | "--loss"
+  bad_cut          | "--cut s0@9..1"                             | "must look like s0, s0-r1"
+  bad_lie          | "--liar r0:fib"                             | "must look like r2:boast"
+  unknown_node     | "--cut s4"                                  | "there is no node s4"
+  unknown_far_node | "--cut s0-r4"                               | "there is no node r4"
+  unknown_liar     | "--liar r4:mute"                            | "there is no node r4"
+  repeated_liar    | "--liar r0:mute --liar r0:deny"             | "names r0 more than once"
+  nobody_left      | "--cut r0 --cut r1 --cut r2 --liar r3:mute" | "every receiver is a liar or"
+}
+
+test "a wrong command line exits with 2" with scenarios {
+  with_tool(() => {
+    for mistake in Mistake.all {
+      outcome = run_command(mistake.arguments)
+      expect outcome.exit_code == 2 and outcome.stdout.is_empty()
+      expect outcome.stderr.contains(mistake.message)
+    }
+  })
+}

@@ -1,0 +1,68 @@
+// The command line, and the scenario that it asks for.
+import cli
+import ./clusters { Clusters, Node, Positive, can_outvote }
+import ./cut { Cut }
+import ./liar { Liar }
+import ./network { Percent }
+import ./scenario { Scenario }
+
+// Simulates a county's cluster passing its address changes to the state's cluster.
+pub data Options {
+  senders: Positive = 4,    // nodes in the county's cluster, named s0, s1 and so on
+  receivers: Positive = 4,  // nodes in the state's cluster, named r0, r1 and so on
+  max_liars: Positive = 1,  // how many lying receivers the senders allow for
+  entries: Size = 1000,     // address changes to pass on
+  rate: Positive = 4,       // entries that the county commits on each tick
+  loss: Percent = 0,        // the share of messages that every link loses
+  // break a link (s0-r1) or isolate a node (s0), for good or for some ticks (s0@10..50)
+  cuts: List<Cut>,
+  liars: List<Liar>,  // make a receiver boast, deny, forge, be mute or be erratic, as in r2:boast
+  seed: Int = 1,  // the same seed gives the same run
+  give_up: Positive = 5000,  // stop after this many ticks without progress
+}
+
+pub Options is cli.Cli {
+  loss as "--loss PERCENT",
+  cuts as "--cut LINK",
+  liars as "--liar RECEIVER:LIE",
+  give_up as "--give-up TICKS"
+}
+
+pub fn Options.scenario(self) -> Scenario {
+  Options { senders, receivers, max_liars, entries, rate, loss, cuts, liars, seed, give_up } = self
+  if not can_outvote(receivers, max_liars) {
+    fail invalid("--max-liars {max_liars} needs at least {2 * max_liars + 1} receivers")
+  }
+
+  clusters = Clusters { senders, receivers, max_liars }
+  for cut in cuts {
+    check_member(clusters, cut.node)
+    if cut.other is some(other) { check_member(clusters, other) }
+  }
+
+  for liar in liars {
+    check_member(clusters, :receiver(liar.receiver))
+    if liars.count(other => other.receiver == liar.receiver) > 1 {
+      fail invalid("--liar names r{liar.receiver} more than once")
+    }
+  }
+
+  scenario = Scenario { clusters, entries, rate, seed, loss, cuts, liars, give_up }
+  check_has_witness(scenario)
+  scenario
+}
+
+fn check_member(clusters: Clusters, node: Node) {
+  if not clusters.has(node) { fail invalid("there is no node {node}") }
+}
+
+// With no receiver to wait for, a run would look complete though nobody had applied anything.
+fn check_has_witness(scenario: Scenario) {
+  for id in 0..scenario.clusters.receivers {
+    if scenario.waits_for(:receiver(id)) { return }
+  }
+
+  fail invalid("every receiver is a liar or is cut off for good")
+}
+
+fn invalid(message: LogLine) -> cli.Error { cli.invalid("tell", message) }

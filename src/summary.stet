@@ -1,0 +1,113 @@
+// Describes a finished run.
+import unicode
+import ./all_to_all { Baseline }
+import ./clusters { Node }
+import ./coverage { Coverage }
+import ./scenario { Scenario }
+import ./simulator { Ending, Simulator }
+import ./timing { Distance }
+import ./traffic { Count, Kind, Traffic }
+
+pub fn describe(world: Simulator, ending: Ending, baseline: Baseline) -> Text {
+  sections = [
+    verdict(world, ending),
+    node_table(world),
+    traffic_table(world.network.traffic),
+    comparison(world, baseline),
+  ]
+  sections.join("\n")
+}
+
+fn verdict(world: Simulator, ending: Ending) -> Text {
+  elapsed = ticks(world.now)
+  headline = match ending {
+    :complete => "Complete after {elapsed}."
+    :stalled => "Gave up after {elapsed}, with no progress for {ticks(world.scenario.give_up)}."
+    :betrayed(position) => {
+      "UNSAFE after {elapsed}: entry {position} was discarded before any honest receiver applied it."
+    }
+  }
+
+  delivered = "{world.delivered().with_commas()} of {world.scenario.entries.with_commas()}"
+  quorum = world.scenario.clusters.quorum()
+  "{headline}\nEntries delivered (confirmed by at least {quorum} receivers): {delivered}\n"
+}
+
+fn ticks(count: Size) -> Text {
+  if count == 1 { "1 tick" } else { "{count.with_commas()} ticks" }
+}
+
+fn node_table(world: Simulator) -> Text {
+  var rows = List<List<Text>>()
+  for id, sender in world.senders {
+    discarded = sender.backlog.discarded
+    kept = sender.backlog.committed() - discarded
+    state = "discarded {discarded.with_commas()}, keeps {kept.with_commas()}"
+    rows.push([label(world.scenario, :sender(id)), state])
+  }
+
+  for id, receiver in world.receivers {
+    applied = receiver.replica.applied.size.with_commas()
+    var state = "applied {applied}, has {receiver.replica.addresses.size} on the register"
+    if receiver.forgeries_refused > 0 {
+      state += ", refused {receiver.forgeries_refused.with_commas()} as forged"
+    }
+
+    rows.push([label(world.scenario, :receiver(id)), state])
+  }
+
+  unicode.format_table(rows, [])
+}
+
+fn label(scenario: Scenario, node: Node) -> Text {
+  if scenario.lie_of(node) is some(lie) { return "{node} (liar: {lie.name})" }
+  if scenario.waits_for(node) { "{node}" } else { "{node} (cut off)" }
+}
+
+fn traffic_table(traffic: Traffic) -> Text {
+  var rows: List<List<Text>> = [["Traffic", "messages", "lost", "bytes"]]
+  for distance in Distance.all {
+    rows.push(count_row(place(distance), traffic.total(distance)))
+    for kind in Kind.all {
+      if kind.distance == distance { rows.push(count_row("  {kind.title}", traffic.count(kind))) }
+    }
+  }
+
+  unicode.format_table(rows, [:left, :right, :right, :right])
+}
+
+table place(distance: Distance) -> Str {
+  :between_clusters => "between clusters"
+  :inside_cluster   => "among receivers"
+}
+
+fn count_row(title: Str, count: Count) -> List<Text> {
+  [title, count.messages.with_commas(), count.lost.with_commas(), count.bytes.with_commas()]
+}
+
+fn comparison(world: Simulator, baseline: Baseline) -> Text {
+  ours = measures(world.network.traffic, world.coverage)
+  theirs = measures(baseline.traffic, baseline.coverage)
+  var rows: List<List<Text>> = [["Compared", "this protocol", "all to all"]]
+  for at, (title, value) in ours { rows.push([title, value, theirs[at].1]) }
+  unicode.format_table(rows, [:left, :right, :right])
+}
+
+fn measures(traffic: Traffic, coverage: Coverage) -> List<(Text, Text)> {
+  copies = traffic.count(:first).messages + traffic.count(:resend).messages
+  crossing = traffic.total(:between_clusters)
+  [
+    ("entries applied everywhere", coverage.entries.with_commas()),
+    ("copies between clusters", copies.with_commas()),
+    ("messages between clusters", crossing.messages.with_commas()),
+    ("bytes between clusters", crossing.bytes.with_commas()),
+    ("bytes among receivers", traffic.total(:inside_cluster).bytes.with_commas()),
+    ("delay in ticks, mean / worst", delays(coverage)),
+  ]
+}
+
+fn delays(coverage: Coverage) -> Text {
+  if coverage.entries == 0 { return "-" }
+  mean = F64(coverage.total_delay) / F64(coverage.entries)
+  "{mean.to_fixed(1)} / {coverage.worst_delay}"
+}
