@@ -15,7 +15,7 @@ fn main() -> u8 {
   options = cli.read<Options>("tell") catch e { return cli.report(e) }
   scenario = options.scenario() catch e { return cli.report(e) }
 
-  var world = Simulator.new(scenario)
+  var world = Simulator.new(scenario, options.follow)
   ending = world.run()
   Console.print(summary.describe(world, ending, all_to_all.run(scenario)).trim_end())
   exit_code(ending)

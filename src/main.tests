@@ -69,6 +69,7 @@ table Mistake      | arguments: Str                              | message: Str 
   unknown_node     | "--cut s4"                                  | "there is no node s4"
   unknown_far_node | "--cut s0-r4"                               | "there is no node r4"
   unknown_liar     | "--liar r4:mute"                            | "there is no node r4"
+  unknown_entry    | "--follow 1000"                             | "there is no entry 1000"
   repeated_liar    | "--liar r0:mute --liar r0:deny"             | "names r0 more than once"
   nobody_left      | "--cut r0 --cut r1 --cut r2 --liar r3:mute" | "every receiver is a liar or"
 }
@@ -80,5 +81,40 @@ test "a wrong command line exits with 2" with scenarios {
       expect outcome.exit_code == 2 and outcome.stdout.is_empty()
       expect outcome.stderr.contains(mistake.message)
     }
+  })
+}
+
+test "one entry can be followed past a lost send, a forger and a broken link" with scenarios {
+  expected = """
+    tick 0: the county commits entry 0: resident 352 moves to 105 Canal Street
+    tick 0: s0 sends it to r0 (lost)
+    tick 22: s1 resends it to r1 (due at 28)
+    tick 28: r1 applies it
+    tick 28: r1 shares a forgery with r2 (due at 29)
+    tick 28: r1 shares a forgery with r3 (due at 29)
+    tick 28: r1 shares a forgery with r0 (due at 29)
+    tick 34: r1 uses a forgery to repair r2 (due at 35)
+    tick 38: r1 uses a forgery to repair r0 (due at 39)
+    tick 41: r1 uses a forgery to repair r3 (due at 42)
+    tick 45: r1 uses a forgery to repair r2 (due at 46)
+    tick 46: s2 resends it to r2 (due at 51)
+    tick 49: r1 uses a forgery to repair r0 (due at 50)
+    tick 51: r2 applies it
+    tick 51: r2 shares it with r3 (lost)
+    tick 51: r2 shares it with r0 (due at 53)
+    tick 51: r2 shares it with r1 (due at 53)
+    tick 53: r0 applies it
+    tick 53: r1 uses a forgery to repair r3 (due at 54)
+    tick 56: s2 has a quorum, and discards it
+    tick 57: s1 has a quorum, and discards it
+    tick 57: s3 has a quorum, and discards it
+    tick 62: r0 uses it to repair r3 (due at 63)
+    tick 63: r3 applies it
+
+    Complete after 64 ticks.
+    """
+  with_tool(() => {
+    outcome = run_command("--entries 2 --cut s0 --liar r1:forge --cut r2-r3 --follow 0")
+    expect outcome.exit_code == 0 and outcome.stdout.starts_with(expected)
   })
 }

@@ -19,19 +19,26 @@ pub data Options {
   liars: List<Liar>,  // make a receiver boast, deny, forge, be mute or be erratic, as in r2:boast
   seed: Int = 1,  // the same seed gives the same run
   give_up: Positive = 5000,  // stop after this many ticks without progress
+  follow: Size?,  // tell what happens to this entry, counting from 0
 }
 
 pub Options is cli.Cli {
   loss as "--loss PERCENT",
   cuts as "--cut LINK",
   liars as "--liar RECEIVER:LIE",
-  give_up as "--give-up TICKS"
+  give_up as "--give-up TICKS",
+  follow as "--follow ENTRY"
 }
 
 pub fn Options.scenario(self) -> Scenario {
-  Options { senders, receivers, max_liars, entries, rate, loss, cuts, liars, seed, give_up } = self
+  Options { senders, receivers, max_liars, entries, rate, loss, cuts, liars, seed, give_up, .. } =
+    self
   if not can_outvote(receivers, max_liars) {
     fail invalid("--max-liars {max_liars} needs at least {2 * max_liars + 1} receivers")
+  }
+
+  if @follow is some(position) and position >= entries {
+    fail invalid("there is no entry {position}, as they count from 0")
   }
 
   clusters = Clusters { senders, receivers, max_liars }

@@ -8,6 +8,7 @@ import ./network { Envelope, Network }
 import ./receiver { Receiver }
 import ./scenario { Scenario }
 import ./sender { Sender }
+import ./story { Story }
 import ./timing { Tick }
 
 pub type Ending =
@@ -25,10 +26,11 @@ pub type Simulator {
   pub readonly coverage: Coverage = Coverage {},
   pub readonly committed: Size = 0,
   pub readonly now: Tick = 0,
+  pub readonly story: Story,
   liars_rng: Rng,
 }
 
-pub fn Simulator.new(scenario: Scenario) -> Simulator {
+pub fn Simulator.new(scenario: Scenario, follow: Position? = none) -> Simulator {
   clusters = scenario.clusters
   Simulator {
     scenario,
@@ -36,6 +38,7 @@ pub fn Simulator.new(scenario: Scenario) -> Simulator {
     network: scenario.network(),
     senders: List.filled_by(clusters.senders, id => Sender.new(clusters, id)),
     receivers: List.filled_by(clusters.receivers, id => Receiver.new(clusters, id)),
+    story: Story.new(follow),
     liars_rng: scenario.rng(:lies),
   }
 }
@@ -96,12 +99,14 @@ fn Simulator.step(edit self) {
 fn Simulator.commit_due_entries(edit self) {
   while @committed < @stream.size and @scenario.commit_time(@committed) <= @now {
     for edit sender in @senders { sender.commit(@stream[@committed]) }
+    @story.note_commit(@stream[@committed], @now)
     @committed += 1
   }
 }
 
 fn Simulator.deliver(edit self, envelope: Envelope) {
   Envelope { from, to, message } = envelope
+  before = @progress(to)
   replies = match to {
     :receiver(id) => @receivers[id].hear(from, message)
     :sender(id) => {
@@ -111,7 +116,15 @@ fn Simulator.deliver(edit self, envelope: Envelope) {
     }
   }
 
+  @story.note_progress(to, before, @progress(to), @now)
   @send(to, replies)
+}
+
+fn Simulator.progress(self, node: Node) -> Size {
+  match node {
+    :sender(id) => @senders[id].backlog.discarded
+    :receiver(id) => @receivers[id].replica.applied.size
+  }
 }
 
 fn Simulator.send(edit self, from: Node, messages: [Outgoing]) {
@@ -121,6 +134,7 @@ fn Simulator.send(edit self, from: Node, messages: [Outgoing]) {
       outgoing.message = lie.distort(truth.message, edit @liars_rng) else continue
     }
 
-    @network.send(from, outgoing, @now)
+    arrival = @network.send(from, outgoing, @now)
+    @story.note_send(from, outgoing, arrival, @now)
   }
 }

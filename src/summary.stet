@@ -10,12 +10,13 @@ import ./traffic { Count, Kind, Traffic }
 
 pub fn describe(world: Simulator, ending: Ending, baseline: Baseline) -> Text {
   sections = [
+    world.story.text,
     verdict(world, ending),
     node_table(world),
     traffic_table(world.network.traffic),
     comparison(world, baseline),
   ]
-  sections.join("\n")
+  sections.filter(section => not section.is_empty()).join("\n")
 }
 
 fn verdict(world: Simulator, ending: Ending) -> Text {
