@@ -44,6 +44,12 @@ pub fn Backlog.confirm(edit self, receiver: Size, progress: Size) {
   require receiver < @tally.clusters.receivers
   claim @committed() == old @committed()
   claim @discarded == @committed() or not @tally.is_delivered(@discarded)
+
+  // The entries that remain are unchanged.
+  claim every position: Position {
+    position < @discarded or @get(position) == (old self).get(position)
+  }
+
   claim @tally.clusters == old @tally.clusters
   claim every other, before in old @tally.confirmed {
     @tally.confirmed.get(other) == if other == receiver { max(before, progress) } else { before }

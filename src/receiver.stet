@@ -25,6 +25,10 @@ pub fn Receiver.new(clusters: Clusters, id: Size) -> Receiver {
 }
 
 pub fn Receiver.hear(edit self, from: Node, message: Message) -> List<Outgoing> {
+  // No message makes a receiver undo what it applied, or pass on another's report as its own.
+  claim every position, entry in old @replica.applied { @replica.applied.get(position) == entry }
+  claim every sent in result { sent.message is :entry(_, _) }
+
   match message {
     :entry(entry, _) => @accept(from, entry)
     :report(report) => @repair(from, report)

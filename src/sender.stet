@@ -41,6 +41,12 @@ pub fn Sender.tick(edit self, now: Tick) -> List<Outgoing> {
 
 // Discards what the report makes delivered, and returns the resends that fall to this sender.
 pub fn Sender.hear(edit self, receiver: Size, report: Report, now: Tick) -> List<Outgoing> {
+  // A report confirms no more than it says, and for nobody but its author.
+  claim every other, before in old @backlog.tally.confirmed {
+    @backlog.tally.confirmed.get(other)
+      == if other == receiver { max(before, report.progress) } else { before }
+  }
+
   @backlog.confirm(receiver, report.progress)
   discarded = @backlog.discarded
   @flights.retain(flight => flight.position >= discarded)
