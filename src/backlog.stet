@@ -16,6 +16,7 @@ pub proof fn nothing_is_lost(backlog: Backlog, truths: [Truth]) {
   require could_be_true(truths, backlog.tally), backlog.discarded > 0
   claim any truth in truths { not truth.is_lying and truth.applied >= backlog.discarded }
 
+  // Entries are applied in order, so whoever has the last one has them all.
   an_honest_receiver_has_it(backlog.tally, truths, backlog.discarded - 1)
 }
 

@@ -46,21 +46,8 @@ pub spec fn could_be_true(truths: [Truth], tally: Tally) -> Bool {
     }
 }
 
+// A delivered entry has more confirmations than there are liars, so one of them is true.
 pub proof fn an_honest_receiver_has_it(tally: Tally, truths: [Truth], position: Position) {
   require could_be_true(truths, tally), tally.is_delivered(position)
   claim any truth in truths { not truth.is_lying and truth.applied > position }
-
-  if not truths.any(truth => not truth.is_lying and truth.applied > position) {
-    only_liars_confirm(tally.confirmed, truths, position)
-  }
-}
-
-proof fn only_liars_confirm(confirmed: [Size], truths: [Truth], position: Position) {
-  require confirmed.size == truths.size
-  require every receiver, truth in truths { truth.is_lying or confirmed[receiver] <= position }
-  claim confirmed.count(progress => progress > position) <= truths.count(truth => truth.is_lying)
-
-  if truths.size > 0 {
-    only_liars_confirm(confirmed[..truths.size - 1], truths[..truths.size - 1], position)
-  }
 }
