@@ -17,3 +17,22 @@
    of honest receivers, and the honest receivers can reach each other.
 6. When nothing goes wrong, each entry crosses between the clusters once, and the senders share
    that work evenly.
+
+## Other rules
+- There have to be more than twice as many receivers as could be lying, and at least one receiver
+  that's honest and isn't cut off for good. Other command lines are refused.
+- A run is complete when every receiver has applied the stream and every sender has discarded it,
+  leaving out liars and nodes that one `--cut` isolates for good. "Applied everywhere" leaves out
+  the same nodes. A node that's stranded by several cut links is waited for, so that run stalls.
+- A run stalls after `--give-up` ticks in which no node applied or discarded anything, even if a cut
+  would have healed later.
+- A message takes 3 to 6 ticks between the clusters, and 1 or 2 among the receivers. A cut loses the
+  messages that are sent while it lasts, and not those already on their way.
+- At most 256 entries are in flight. If the county commits faster than they're delivered, the rest
+  queue, and their wait counts in the delay, which runs from commit until applied everywhere.
+- Byte counts are nominal: 304 for an entry with its certificate, and 40 for a report. Counts
+  include lost messages.
+- All to all has the same stream, cuts and loss rate. It never resends, so an entry that one
+  receiver misses holds up all of that receiver's later ones.
+- A peer's request for repairs needs no quorum. So a liar can waste traffic among the receivers, up
+  to 256 entries for each request.
