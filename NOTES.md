@@ -36,3 +36,5 @@
   receiver misses holds up all of that receiver's later ones.
 - A peer's request for repairs needs no quorum. So a liar can waste traffic among the receivers, up
   to 256 entries for each request.
+- Only memory limits the stream and the clusters. With four nodes a side, an entry takes about 600
+  bytes at the default rate. A run that can't get its memory exits with 102.
