@@ -15,9 +15,13 @@ pub type Receiver {
   latest_round: Report,
   previous_round: Report,
 }
+  // Nothing but an entry's arrival changes what's applied, and nothing undoes it.
+  claim every method except [hear, accept] { identical(@replica, old @replica) }
+  claim every method { (old @replica.applied).is_prefix_of(@replica.applied) }
 
 pub fn Receiver.new(clusters: Clusters, id: Size) -> Receiver {
   require id < clusters.receivers
+  claim result.replica.applied.is_empty()
 
   replica = Replica.new()
   empty = Report.of(replica)
@@ -28,6 +32,10 @@ pub fn Receiver.hear(edit self, from: Node, message: Message) -> List<Outgoing> 
   // No message makes a receiver undo what it applied, or pass on another's report as its own.
   claim every position, entry in old @replica.applied { @replica.applied.get(position) == entry }
   claim every sent in result { sent.message is :entry(_, _) }
+
+  // A report changes nothing, and a genuine entry is never turned away.
+  claim if message is :report(_) { identical(self, old self) }
+  claim if message is :entry(entry, _) and entry.is_genuine() { @replica.has(entry.position) }
 
   match message {
     :entry(entry, _) => @accept(from, entry)

@@ -15,6 +15,9 @@ pub type Replica {
   claim every position, entry in @applied { entry.position == position and entry.is_genuine() }
   claim every position, entry in @waiting { entry.position == position and entry.is_genuine() }
 
+  // No entry is left waiting once its turn has come.
+  claim every position, _ in @waiting { position > @applied.size }
+
   // Nobody is registered at an address that a later applied entry moved them from.
   claim every resident: Resident {
     @addresses.get(resident) == latest_address(@applied, resident)
@@ -57,6 +60,9 @@ pub fn Replica.accept(edit self, entry: Entry) -> Arrival {
 
   @waiting[entry.position] = entry
   while @waiting.swap_remove(@applied.size) is some(next) {
+    invariant @waiting.has(entry.position) or entry.position < @applied.size
+    invariant every position, _ in @waiting { position >= @applied.size }
+
     @addresses[next.change.resident] = next.change.address
     @applied.push(next)
   }

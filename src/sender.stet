@@ -16,9 +16,17 @@ pub type Sender {
   flights: List<Flight> = [],
   next_to_launch: Position = 0,
 }
+  claim @backlog.tally.clusters == @clusters
+
+  // Nothing but a report confirms or discards an entry.
+  claim every method except [hear] {
+    @backlog.tally == old @backlog.tally and @backlog.discarded == old @backlog.discarded
+  }
 
 pub fn Sender.new(clusters: Clusters, id: Size) -> Sender {
   require id < clusters.senders
+  claim result.backlog.tally.clusters == clusters and result.backlog.committed() == 0
+  claim result.backlog.tally.confirmed.all(progress => progress == 0)
 
   Sender { clusters, id, backlog: Backlog.new(clusters) }
 }
