@@ -19,12 +19,26 @@ pub type Network {
   pub readonly traffic: Traffic,
 }
 
+// True if the envelope is on its way.
+pub spec fn Network.carries(self, envelope: Envelope) -> Bool {
+  any _, due in @by_arrival { due.has(envelope) }
+}
+
 pub fn Network.new(loss: Percent, cuts: [Cut], take rng: Rng) -> Network {
+  claim every envelope: Envelope { not result.carries(envelope) }
+
   Network { loss, cuts: copy cuts, rng, by_arrival: Map(), traffic: Traffic.new() }
 }
 
 // Returns when the message will arrive, or none if it's lost.
 pub fn Network.send(edit self, from: Node, outgoing: Outgoing, now: Tick) -> ignorable Tick? {
+  // The message travels unaltered, under its author's name, to nobody but its recipient.
+  spec sent = Envelope { from, to: outgoing.to, message: outgoing.message }
+  claim every envelope: Envelope {
+    @carries(envelope)
+      == ((old self).carries(envelope) or (result is not none and envelope == sent))
+  }
+
   Outgoing { to, message } = outgoing
   distance = distance_between(from, to)
   is_lost = @cuts.any(cut => cut.blocks(from, to, now)) or @rng.below(100) < @loss
@@ -37,6 +51,12 @@ pub fn Network.send(edit self, from: Node, outgoing: Outgoing, now: Tick) -> ign
 }
 
 pub fn Network.take_arrivals(edit self, now: Tick) -> List<Envelope> {
+  // Nothing arrives, now or later, that wasn't on its way.
+  claim every envelope in result { (old self).carries(envelope) }
+  claim every envelope: Envelope {
+    if @carries(envelope) { (old self).carries(envelope) }
+  }
+
   @by_arrival.swap_remove(now) else []
 }
 
