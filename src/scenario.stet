@@ -36,7 +36,23 @@ pub fn Scenario.commit_time(self, position: Position) -> Tick { position / @rate
 
 pub fn Scenario.network(self) -> Network { Network.new(@loss, @cuts, @rng(:links)) }
 
+pub spec fn Scenario.names_liar(self, id: Int) -> Bool {
+  any liar in @liars { liar.receiver == id }
+}
+
+pub spec fn Scenario.has_few_liars(self) -> Bool { @liars.size <= @clusters.max_liars }
+
+// Each of the scenario's liars accounts for at most one receiver.
+pub proof fn few_lie(scenario: Scenario, receivers: Size) {
+  claim range_list(0, receivers).count(id => scenario.names_liar(id)) <= scenario.liars.size
+
+  lying = range_list(0, receivers).filter(id => scenario.names_liar(id))
+  pigeonhole(lying, id => id, scenario.liars.map(liar => Int(liar.receiver)))
+}
+
 pub fn Scenario.lie_of(self, node: Node) -> Lie? {
+  claim (result is not none) == (node is :receiver(id) and @names_liar(id))
+
   @liars.first_where(liar => node == :receiver(liar.receiver))?.lie
 }
 

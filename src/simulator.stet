@@ -1,14 +1,16 @@
 // Runs both clusters on the simulated network, one tick at a time.
 import random { Rng }
+import ./backlog { nothing_is_lost }
 import ./clusters { Node }
 import ./county { Entry, Position }
 import ./coverage { Coverage }
-import ./message { Outgoing }
+import ./message { Message, Outgoing }
 import ./network { Envelope, Network }
 import ./receiver { Receiver }
-import ./scenario { Scenario }
+import ./scenario { Scenario, few_lie }
 import ./sender { Sender }
 import ./story { Story }
+import ./tally { Truth }
 import ./timing { Tick }
 
 pub type Ending =
@@ -29,8 +31,71 @@ pub type Simulator {
   pub readonly story: Story,
   liars_rng: Rng,
 }
+  claim @senders.size == @scenario.clusters.senders
+  claim @receivers.size == @scenario.clusters.receivers
+  claim every sender in @senders { sender.backlog.tally.clusters == @scenario.clusters }
+
+  // No sender credits an honest receiver with more than it applied, and no report on its way will.
+  claim every sender in @senders {
+    every id, progress in sender.backlog.tally.confirmed { @could_confirm(id, progress) }
+  }
+
+  claim every envelope: Envelope {
+    if @network.carries(envelope) { @could_send(envelope.from, envelope.message) }
+  }
+
+  claim every method { @scenario == old @scenario }
+
+  // What a receiver has applied stays applied, so a report is still true when it arrives.
+  claim every method {
+    every id, receiver in old @receivers {
+      receiver.replica.applied.is_prefix_of(@receivers[id].replica.applied)
+    }
+  }
+
+// A liar could confirm anything.
+spec fn Simulator.could_confirm(self, id: Size, progress: Size) -> Bool {
+  @receivers.get(id) is some(receiver)
+    and (@scenario.names_liar(id) or progress <= receiver.replica.applied.size)
+}
+
+spec fn Simulator.could_send(self, from: Node, message: Message) -> Bool {
+  match (from, message) {
+    (:receiver(id), :report(report)) => @could_confirm(id, report.progress)
+    else => true
+  }
+}
+
+// At every moment of a run, an honest receiver has applied all that any sender has discarded.
+pub proof fn no_entry_is_lost(world: Simulator) {
+  require world.scenario.has_few_liars()
+  claim every sender in world.senders {
+    any id, receiver in world.receivers {
+      not world.scenario.names_liar(id)
+        and receiver.replica.applied.size >= sender.backlog.discarded
+    }
+  }
+
+  truths = range_list(0, world.receivers.size).map(id => Truth {
+    is_lying: world.scenario.names_liar(id),
+    applied: world.receivers[id].replica.applied.size,
+  })
+
+  few_lie(world.scenario, world.receivers.size)
+  prove truths.count(truth => truth.is_lying) <= world.scenario.liars.size
+  prove any truth in truths { not truth.is_lying }
+  prove every sender in world.senders {
+    any truth in truths {
+      not truth.is_lying and truth.applied >= sender.backlog.discarded
+    }
+  } by {
+    if sender.backlog.discarded > 0 { nothing_is_lost(sender.backlog, truths) }
+  }
+}
 
 pub fn Simulator.new(scenario: Scenario, follow: Position? = none) -> Simulator {
+  claim result.scenario == scenario
+
   clusters = scenario.clusters
   Simulator {
     scenario,
@@ -44,12 +109,16 @@ pub fn Simulator.new(scenario: Scenario, follow: Position? = none) -> Simulator 
 }
 
 pub fn Simulator.run(edit self) -> Ending {
+  // It takes more liars than the clusters allow for to lose an entry.
+  claim if @scenario.has_few_liars() { result is not :betrayed(_) }
+
   var idle_ticks = 0
   while not @is_complete() {
     if idle_ticks >= @scenario.give_up { return :stalled }
 
     before = @work_done()
     @step()
+    proof if @scenario.has_few_liars() { no_entry_is_lost(self) }
     if @delivered() > @best_honest_progress() { return :betrayed(@best_honest_progress()) }
 
     idle_ticks = if @work_done() > before { 0 } else { idle_ticks + 1 }
@@ -60,10 +129,17 @@ pub fn Simulator.run(edit self) -> Ending {
 
 // How many entries a quorum has confirmed to at least one sender.
 pub fn Simulator.delivered(self) -> Size {
+  claim every sender in @senders { sender.backlog.discarded <= result }
+  claim any sender in @senders { sender.backlog.discarded == result }
+
   @senders.map(sender => sender.backlog.discarded).max() else panic("a cluster has a sender")
 }
 
 fn Simulator.best_honest_progress(self) -> Size {
+  claim every id, receiver in @receivers {
+    @scenario.names_liar(id) or receiver.replica.applied.size <= result
+  }
+
   var best = 0
   for id, receiver in @receivers {
     if @scenario.is_honest(:receiver(id)) { best = max(best, receiver.replica.applied.size) }
@@ -105,6 +181,8 @@ fn Simulator.commit_due_entries(edit self) {
 }
 
 fn Simulator.deliver(edit self, envelope: Envelope) {
+  proved require @could_send(envelope.from, envelope.message)
+
   Envelope { from, to, message } = envelope
   before = @progress(to)
   replies = match to {
@@ -128,6 +206,8 @@ fn Simulator.progress(self, node: Node) -> Size {
 }
 
 fn Simulator.send(edit self, from: Node, messages: [Outgoing]) {
+  proved require every truth in messages { @could_send(from, truth.message) }
+
   for truth in messages {
     var outgoing = truth
     if @scenario.lie_of(from) is some(lie) {
