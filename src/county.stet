@@ -12,7 +12,19 @@ pub type Certificate { position: Position, change: Change }
 pub data Entry { position: Position, change: Change, certificate: Certificate }
 
 pub fn Entry.is_genuine(self) -> Bool {
+  claim result == (self == @certificate.issued_for())
+
   @certificate.position == @position and @certificate.change == @change
+}
+
+spec fn Certificate.issued_for(self) -> Entry {
+  Entry { position: @position, change: @change, certificate: self }
+}
+
+// A copied certificate is no use for any other change, or at any other position.
+pub proof fn a_certificate_fits_one_entry(original: Entry, other: Entry) {
+  require original.is_genuine(), other.certificate == original.certificate
+  claim other.is_genuine() == (other == original)
 }
 
 pub type County { pub readonly committed: Size }

@@ -35,6 +35,11 @@ const highest_progress: Size = 1 << 56
 
 // Returns what the liar sends in place of the truth, if it sends anything.
 pub fn Lie.distort(self, truth: Message, edit rng: Rng) -> Message? {
+  // A liar can only copy a certificate.
+  claim if result is some(:entry(told, _)) {
+    truth is :entry(entry, _) and told.certificate == entry.certificate
+  }
+
   match (self, truth) {
     (:boast, :report(_)) => stuck_at(highest_progress)
     (:deny, :report(report)) => stuck_at(max(report.progress - window / 2, 0))

@@ -28,8 +28,15 @@ pub type Chance = changes | links | lies
 pub fn Scenario.rng(self, chance: Chance) -> random.Rng { random.stream(@seed, Int(chance)) }
 
 pub fn Scenario.stream(self) -> List<Entry> {
+  claim result.size == @entries
+  claim every position, entry in result { entry.position == position and entry.is_genuine() }
+
   var source = County.new(), rng = @rng(:changes)
-  List.filled_by(@entries, _ => source.commit(address.made_up_change(edit rng)))
+  List.filled_by(@entries, position => {
+    invariant source.committed == position
+
+    source.commit(address.made_up_change(edit rng))
+  })
 }
 
 pub fn Scenario.commit_time(self, position: Position) -> Tick { position / @rate }
