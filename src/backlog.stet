@@ -10,6 +10,7 @@ pub type Backlog {
   kept: Deque<Entry>,
 }
   claim @discarded == 0 or @tally.is_delivered(@discarded - 1)
+  claim every at, entry in @kept { entry.position == @discarded + at }
 
 // However the liars lie, one honest receiver has applied everything that a sender has discarded.
 pub proof fn nothing_is_lost(backlog: Backlog, truths: [Truth]) {
@@ -28,6 +29,7 @@ pub fn Backlog.committed(self) -> Int { @discarded + @kept.size }
 
 pub fn Backlog.get(self, position: Position) -> Entry? {
   claim (result is not none) == (@discarded <= position < @committed())
+  claim if result is some(entry) { entry.position == position }
 
   @kept.get(position - @discarded)
 }
@@ -36,6 +38,7 @@ pub fn Backlog.add(edit self, entry: Entry) {
   require entry.position == @committed()
   claim @committed() == old @committed() + 1 and @get(entry.position) == entry
   claim @discarded == old @discarded and @tally == old @tally
+  claim every position in 0..entry.position { @get(position) == (old self).get(position) }
 
   @kept.push_back(entry)
 }

@@ -21,7 +21,7 @@ pub type Receiver {
 
 pub fn Receiver.new(clusters: Clusters, id: Size) -> Receiver {
   require id < clusters.receivers
-  claim result.replica.applied.is_empty()
+  claim every position: Position { not result.replica.has(position) }
 
   replica = Replica.new()
   empty = Report.of(replica)
@@ -31,7 +31,15 @@ pub fn Receiver.new(clusters: Clusters, id: Size) -> Receiver {
 pub fn Receiver.hear(edit self, from: Node, message: Message) -> List<Outgoing> {
   // No message makes a receiver undo what it applied, or pass on another's report as its own.
   claim every position, entry in old @replica.applied { @replica.applied.get(position) == entry }
-  claim every sent in result { sent.message is :entry(_, _) }
+  claim every sent in result {
+    sent.message is :entry(entry, _) and @replica.get(entry.position) == entry
+  }
+
+  // It holds nothing but the entries that it was sent.
+  claim every position: Position {
+    @replica.get(position) == (old @replica).get(position)
+      or (message is :entry(entry, _) and @replica.get(position) == entry)
+  }
 
   // A report changes nothing, and a genuine entry is never turned away.
   claim if message is :report(_) { identical(self, old self) }

@@ -31,6 +31,7 @@ spec fn latest_address(entries: [Entry], resident: Resident) -> Address? {
 
 pub fn Replica.new() -> Replica {
   claim result.applied.is_empty()
+  claim every position: Position { not result.has(position) }
 
   Replica { applied: [], addresses: Map(), waiting: Map() }
 }
@@ -51,6 +52,16 @@ pub fn Replica.accept(edit self, entry: Entry) -> Arrival {
     identical(self, old self)
   }
 
+  // It gains this entry if it's new, and is otherwise holding just what it held.
+  claim every position: Position {
+    @get(position)
+      == if result == :new and position == entry.position {
+        entry
+      } else {
+        (old self).get(position)
+      }
+  }
+
   // What was applied stays applied.
   claim @applied.size >= old @applied.size
   claim every position, earlier in old @applied { @applied.get(position) == earlier }
@@ -60,7 +71,11 @@ pub fn Replica.accept(edit self, entry: Entry) -> Arrival {
 
   @waiting[entry.position] = entry
   while @waiting.swap_remove(@applied.size) is some(next) {
-    invariant @waiting.has(entry.position) or entry.position < @applied.size
+    invariant every position: Position {
+      (@applied.get(position) else @waiting.get(position))
+        == if position == entry.position { entry } else { (old self).get(position) }
+    }
+
     invariant every position, _ in @waiting { position >= @applied.size }
 
     @addresses[next.change.resident] = next.change.address

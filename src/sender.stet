@@ -31,10 +31,23 @@ pub fn Sender.new(clusters: Clusters, id: Size) -> Sender {
   Sender { clusters, id, backlog: Backlog.new(clusters) }
 }
 
-pub fn Sender.commit(edit self, entry: Entry) { @backlog.add(entry) }
+pub fn Sender.commit(edit self, entry: Entry) {
+  // The entry is kept, after those that were kept already.
+  claim @backlog.committed() == entry.position + 1 and @backlog.get(entry.position) == entry
+  claim every position in 0..entry.position {
+    @backlog.get(position) == (old @backlog).get(position)
+  }
+
+  @backlog.add(entry)
+}
 
 // Puts as many entries in flight as the window allows, and sends this sender's part of them.
 pub fn Sender.tick(edit self, now: Tick) -> List<Outgoing> {
+  claim identical(@backlog, old @backlog)
+  claim every sent in result {
+    sent.message is :entry(entry, :first) and @backlog.get(entry.position) == entry
+  }
+
   var outgoing = List<Outgoing>()
   end = min(@backlog.committed(), @backlog.discarded + window)
   for position in max(@next_to_launch, @backlog.discarded)..end {
@@ -53,6 +66,15 @@ pub fn Sender.hear(edit self, receiver: Size, report: Report, now: Tick) -> List
   claim every other, before in old @backlog.tally.confirmed {
     @backlog.tally.confirmed.get(other)
       == if other == receiver { max(before, report.progress) } else { before }
+  }
+
+  // What it still keeps is unchanged, and it sends nothing else.
+  claim every position: Position {
+    @backlog.get(position) is none or @backlog.get(position) == (old @backlog).get(position)
+  }
+
+  claim every sent in result {
+    sent.message is :entry(entry, :resend) and @backlog.get(entry.position) == entry
   }
 
   @backlog.confirm(receiver, report.progress)
