@@ -34,6 +34,8 @@ pub type Simulator {
   claim @senders.size == @scenario.clusters.senders
   claim @receivers.size == @scenario.clusters.receivers
   claim every sender in @senders { sender.backlog.tally.clusters == @scenario.clusters }
+  claim @committed <= @stream.size
+  claim every position, entry in @stream { entry.position == position and entry.is_genuine() }
 
   // No sender credits an honest receiver with more than it applied, and no report on its way will.
   claim every sender in @senders {
@@ -44,7 +46,26 @@ pub type Simulator {
     if @network.carries(envelope) { @could_send(envelope.from, envelope.message) }
   }
 
-  claim every method { @scenario == old @scenario }
+  // Whatever a node holds is what the county committed at that position.
+  claim every sender in @senders {
+    every position: Position {
+      if sender.backlog.get(position) is some(entry) { @has_committed(entry) }
+    }
+  }
+
+  claim every receiver in @receivers {
+    every position: Position {
+      if receiver.replica.get(position) is some(entry) { @has_committed(entry) }
+    }
+  }
+
+  // The coverage counts no entry that a receiver which the run waits for has yet to apply.
+  claim every id, receiver in @receivers {
+    if @scenario.waits_for(:receiver(id)) { @coverage.entries <= receiver.replica.applied.size }
+  }
+
+  claim every method { @scenario == old @scenario and @stream == old @stream }
+  claim every method { @committed >= old @committed }
 
   // What a receiver has applied stays applied, so a report is still true when it arrives.
   claim every method {
@@ -59,10 +80,25 @@ spec fn Simulator.could_confirm(self, id: Size, progress: Size) -> Bool {
     and (@scenario.names_liar(id) or progress <= receiver.replica.applied.size)
 }
 
+spec fn Simulator.has_committed(self, entry: Entry) -> Bool {
+  entry.position < @committed and @stream.get(entry.position) == entry
+}
+
+// An entry may have been altered in any way, but its certificate is a copy of a real one.
 spec fn Simulator.could_send(self, from: Node, message: Message) -> Bool {
-  match (from, message) {
-    (:receiver(id), :report(report)) => @could_confirm(id, report.progress)
-    else => true
+  match message {
+    :report(report) => from is :receiver(id) and @could_confirm(id, report.progress)
+    :entry(entry, _) => any original in @stream {
+      @has_committed(original) and original.certificate == entry.certificate
+    }
+  }
+}
+
+// At every moment of a run, each receiver has applied the start of what the county has committed,
+// in order and exactly once, and nothing else. That holds however many lie.
+pub proof fn only_the_stream_is_applied(world: Simulator) {
+  claim every receiver in world.receivers {
+    receiver.replica.applied.is_prefix_of(world.stream[..world.committed])
   }
 }
 
@@ -94,7 +130,7 @@ pub proof fn no_entry_is_lost(world: Simulator) {
 }
 
 pub fn Simulator.new(scenario: Scenario, follow: Position? = none) -> Simulator {
-  claim result.scenario == scenario
+  claim result.scenario == scenario and result.stream == scenario.stream()
 
   clusters = scenario.clusters
   Simulator {
@@ -111,6 +147,13 @@ pub fn Simulator.new(scenario: Scenario, follow: Position? = none) -> Simulator 
 pub fn Simulator.run(edit self) -> Ending {
   // It takes more liars than the clusters allow for to lose an entry.
   claim if @scenario.has_few_liars() { result is not :betrayed(_) }
+
+  // A run isn't called complete while a receiver that it waits for lacks any of the stream.
+  claim every id, receiver in @receivers {
+    if result is :complete and @scenario.waits_for(:receiver(id)) {
+      receiver.replica.applied == @stream
+    }
+  }
 
   var idle_ticks = 0
   while not @is_complete() {
