@@ -46,7 +46,7 @@ pub fn Backlog.add(edit self, entry: Entry) {
 // Records a receiver's progress, and discards whatever that makes delivered.
 pub fn Backlog.confirm(edit self, receiver: Size, progress: Size) {
   require receiver < @tally.clusters.receivers
-  claim @committed() == old @committed()
+  claim @committed() == old @committed() and @discarded >= old @discarded
   claim @discarded == @committed() or not @tally.is_delivered(@discarded)
 
   // The entries that remain are unchanged.

@@ -14,9 +14,12 @@ pub type Sender {
   id: Size,
   pub readonly backlog: Backlog,
   flights: List<Flight> = [],
-  next_to_launch: Position = 0,
 }
   claim @backlog.tally.clusters == @clusters
+
+  // The entries in flight are the first that it keeps, up to one window of them.
+  claim @flights.size <= window and @launched() <= @backlog.committed()
+  claim every at, flight in @flights { flight.position == @backlog.discarded + at }
 
   // Nothing but a report confirms or discards an entry.
   claim every method except [hear] {
@@ -30,6 +33,9 @@ pub fn Sender.new(clusters: Clusters, id: Size) -> Sender {
 
   Sender { clusters, id, backlog: Backlog.new(clusters) }
 }
+
+// How many entries are in flight or discarded.
+fn Sender.launched(self) -> Int { @backlog.discarded + @flights.size }
 
 pub fn Sender.commit(edit self, entry: Entry) {
   // The entry is kept, after those that were kept already.
@@ -50,13 +56,12 @@ pub fn Sender.tick(edit self, now: Tick) -> List<Outgoing> {
 
   var outgoing = List<Outgoing>()
   end = min(@backlog.committed(), @backlog.discarded + window)
-  for position in max(@next_to_launch, @backlog.discarded)..end {
+  for position in @launched()..end {
     flight = Flight.new(position, now)
     if @own_turn(flight) is some(send) { outgoing.push(send) }
     @flights.push(flight)
   }
 
-  @next_to_launch = end
   outgoing
 }
 
@@ -77,9 +82,11 @@ pub fn Sender.hear(edit self, receiver: Size, report: Report, now: Tick) -> List
     sent.message is :entry(entry, :resend) and @backlog.get(entry.position) == entry
   }
 
+  first_kept = @backlog.discarded
   @backlog.confirm(receiver, report.progress)
-  discarded = @backlog.discarded
-  @flights.retain(flight => flight.position >= discarded)
+
+  // A sender that lags behind its cluster may discard entries that it never launched.
+  @flights.remove_range(0, min(@backlog.discarded - first_kept, @flights.size))
 
   var outgoing = List<Outgoing>()
   for at in 0..@flights.size {
