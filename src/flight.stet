@@ -6,21 +6,73 @@ import ./timing { Tick, patience }
 pub type Flight {
   pub readonly position: Position,
   pub readonly attempt: Size,
-  began: Tick,
+  pub readonly began: Tick,
   // The receivers that still lacked the entry after this attempt should have reached them.
-  complainers: Set<Size>,
+  pub readonly complainers: Set<Size>,
 }
 
 pub fn Flight.new(position: Position, now: Tick) -> Flight {
   Flight { position, attempt: 0, began: now, complainers: Set() }
 }
 
+pub spec fn Flight.is_overdue(self, clusters: Clusters, now: Tick) -> Bool {
+  now - @began > patience(clusters)
+}
+
+// True if the entry is overdue, and with this receiver more have complained than could be lying.
+pub spec fn Flight.is_lost(self, clusters: Clusters, receiver: Size, now: Tick) -> Bool {
+  witnesses = @complainers.size + Int(not @complainers.has(receiver))
+  @is_overdue(clusters, now) and witnesses > clusters.max_liars
+}
+
+// A complaint counts once the entry is overdue, in its author's name, and for one attempt.
+pub spec fn Flight.follows_complaint(
+  self,
+  before: Flight,
+  clusters: Clusters,
+  receiver: Size,
+  now: Tick,
+) -> Bool {
+  if not before.is_overdue(clusters, now) { return identical(self, before) }
+  if before.is_lost(clusters, receiver, now) {
+    return @attempt == before.attempt + 1 and @began == now and @complainers.is_empty()
+  }
+
+  @attempt == before.attempt and @began == before.began and every other: Size {
+    @complainers.has(other) == (other == receiver or before.complainers.has(other))
+  }
+}
+
+pub spec fn Flight.has_honest_witness(self, receiver: Size, liars: [Size]) -> Bool {
+  not liars.has(receiver) or any other in @complainers { not liars.has(other) }
+}
+
+// Whoever the liars are, it takes an honest receiver's complaint to make an entry lost.
+pub proof fn an_honest_receiver_complained(
+  flight: Flight,
+  clusters: Clusters,
+  receiver: Size,
+  now: Tick,
+  liars: [Size],
+) {
+  require flight.is_lost(clusters, receiver, now), liars.size <= clusters.max_liars
+
+  about flight.is_lost(clusters, receiver, now), flight.has_honest_witness(receiver, liars)
+  claim flight.has_honest_witness(receiver, liars)
+
+  if not flight.has_honest_witness(receiver, liars) {
+    earlier = flight.complainers.keys()
+    witnesses = if flight.complainers.has(receiver) { earlier } else { earlier + [receiver] }
+    pigeonhole(witnesses, id => id, liars)
+  }
+}
+
 // Notes that a receiver lacks the entry. Returns true if that begins the next attempt.
 pub fn Flight.complain(edit self, clusters: Clusters, receiver: Size, now: Tick) -> Bool {
-  spec witnesses = (old @complainers).size + Int(not (old @complainers).has(receiver))
-  claim result == (now - old @began > patience(clusters) and witnesses > clusters.max_liars)
-  claim @attempt == old @attempt + Int(result)
+  claim result == (old self).is_lost(clusters, receiver, now)
+  claim @attempt == old @attempt + Int(result) and @position == old @position
   claim if result { @complainers.is_empty() and @began == now }
+  claim @follows_complaint(old self, clusters, receiver, now)
 
   // No receiver can bring about a resend by itself, or complain in another's name.
   claim if result {

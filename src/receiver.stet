@@ -58,6 +58,13 @@ pub fn Receiver.tick(edit self, now: Tick) -> List<Outgoing> {
     sent.message is :report(said) and said.progress == @replica.applied.size
   }
 
+  // It complains only of entries that it really lacks.
+  claim every sent in result {
+    sent.message is :report(said) and every position: Position {
+      if said.lacks(position) { not @replica.has(position) }
+    }
+  }
+
   report = Report.of(@replica)
   var listeners: List<Node> = [:sender((@id + now) % @clusters.senders)]
   if now % repair_interval == 0 {

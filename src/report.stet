@@ -19,6 +19,16 @@ pub fn Report.of(replica: Replica) -> Report {
     result.gaps[offset] == not replica.has(result.progress + offset)
   }
 
+  // It never complains of an entry that the replica has, or vouches for one that it hasn't.
+  claim every position: Position {
+    if replica.has(position) { not result.lacks(position) } else { not result.holds(position) }
+  }
+
+  // It complains of each missing entry that's within its window.
+  claim every position: Position {
+    if position < result.progress + window and not replica.has(position) { result.lacks(position) }
+  }
+
   progress = replica.applied.size
   var gaps = [true; window]
   for offset in 0..window { gaps[offset] = not replica.has(progress + offset) }

@@ -26,12 +26,27 @@ pub type Sender {
     @backlog.tally == old @backlog.tally and @backlog.discarded == old @backlog.discarded
   }
 
+  // Nor does anything else count as a complaint, or begin another attempt.
+  claim every method except [hear] {
+    every at, flight in @flights {
+      if (old @flights).get(at) is some(before) {
+        identical(flight, before)
+      } else {
+        flight.attempt == 0 and flight.complainers.is_empty()
+      }
+    }
+  }
+
 pub fn Sender.new(clusters: Clusters, id: Size) -> Sender {
   require id < clusters.senders
   claim result.backlog.tally.clusters == clusters and result.backlog.committed() == 0
   claim result.backlog.tally.confirmed.all(progress => progress == 0)
 
   Sender { clusters, id, backlog: Backlog.new(clusters) }
+}
+
+spec fn Sender.flight_at(self, position: Position) -> Flight? {
+  @flights.get(position - @backlog.discarded)
 }
 
 // How many entries are in flight or discarded.
@@ -82,20 +97,77 @@ pub fn Sender.hear(edit self, receiver: Size, report: Report, now: Tick) -> List
     sent.message is :entry(entry, :resend) and @backlog.get(entry.position) == entry
   }
 
+  // A report is its author's complaint about each entry that it lacks, and about no other.
+  claim every flight in @flights {
+    (old self).flight_at(flight.position) is some(before)
+      and if report.lacks(flight.position) {
+        flight.follows_complaint(before, @clusters, receiver, now)
+      } else {
+        identical(flight, before)
+      }
+  }
+
+  // It resends just the entries that this report shows to be lost, each once, and only in its turn.
+  claim result == (old @flights).last_items(@flights.size)
+    .flat_map(flight => (old self).resend(flight, receiver, report, now))
+
+  // Whoever the liars are, nothing is resent unless an honest receiver has reported it overdue.
+  claim every liars: List<Size> {
+    if liars.size <= @clusters.max_liars {
+      every sent in result {
+        sent.message is :entry(entry, _)
+          and report.lacks(entry.position)
+          and (old self).flight_at(entry.position) is some(flight)
+          and flight.has_honest_witness(receiver, liars)
+      }
+    }
+  }
+
   first_kept = @backlog.discarded
   @backlog.confirm(receiver, report.progress)
 
   // A sender that lags behind its cluster may discard entries that it never launched.
   @flights.remove_range(0, min(@backlog.discarded - first_kept, @flights.size))
 
+  spec remaining = @flights
+  prove identical(remaining, (old @flights).last_items(@flights.size))
   var outgoing = List<Outgoing>()
   for at in 0..@flights.size {
+    invariant every later in at..@flights.size { identical(@flights[later], remaining[later]) }
+    invariant outgoing
+      == remaining[..at].flat_map(flight => (old self).resend(flight, receiver, report, now))
+
     if not report.lacks(@flights[at].position) { continue }
     is_lost = @flights[at].complain(@clusters, receiver, now)
     if is_lost and @own_turn(@flights[at]) is some(resend) { outgoing.push(resend) }
   }
 
   outgoing
+}
+
+spec fn Sender.resend(
+  self,
+  flight: Flight,
+  receiver: Size,
+  report: Report,
+  now: Tick,
+) -> [Outgoing] {
+  is_lost = report.lacks(flight.position) and flight.is_lost(@clusters, receiver, now)
+  if is_lost and Size.of(flight.attempt + 1) is some(next) {
+    @duty(flight.position, next)
+  } else {
+    []
+  }
+}
+
+// What this sender has to send for an attempt: one copy if it's its turn, and otherwise nothing.
+spec fn Sender.duty(self, position: Position, attempt: Size) -> [Outgoing] {
+  route = rotation.route(@clusters, position, attempt)
+  if route.sender != @id { return [] }
+
+  entry = @backlog.get(position) else return []
+  purpose: Purpose = if attempt == 0 { :first } else { :resend }
+  [Outgoing { to: :receiver(route.receiver), message: :entry(entry, purpose) }]
 }
 
 // Returns none if the flight's current attempt is another sender's job.
