@@ -14,6 +14,28 @@ pub fn route(clusters: Clusters, position: Position, attempt: Size) -> Route {
   Route { sender: (position + attempt) % clusters.senders, receiver: steps % clusters.receivers }
 }
 
+// How many of the stream's first entries fall to this sender.
+pub spec fn share_of(clusters: Clusters, sender: Size, entries: Size) -> Int {
+  range_list(0, entries).count(position => route(clusters, Position(position), 0).sender == sender)
+}
+
+// Wherever the stream ends, no sender's part is more than one entry larger than another's.
+pub proof fn shares_are_even(clusters: Clusters, one: Size, other: Size, entries: Size) {
+  require one < clusters.senders, other < clusters.senders
+  claim share_of(clusters, one, entries) <= share_of(clusters, other, entries) + 1
+
+  exact_share(clusters, one, entries)
+  exact_share(clusters, other, entries)
+}
+
+proof fn exact_share(clusters: Clusters, sender: Size, entries: Size) {
+  require sender < clusters.senders
+  claim share_of(clusters, sender, entries)
+    == entries / clusters.senders + Int(sender < entries % clusters.senders)
+
+  if entries > 0 { exact_share(clusters, sender, entries - 1) }
+}
+
 // One step for each whole lap of the senders, and one for each turn in the current lap.
 fn receiver_steps(clusters: Clusters, turns: Size) -> Int {
   turns / clusters.senders + turns % clusters.senders

@@ -21,6 +21,9 @@ pub type Sender {
   claim @flights.size <= window and @launched() <= @backlog.committed()
   claim every at, flight in @flights { flight.position == @backlog.discarded + at }
 
+  // No entry is launched twice.
+  claim every method { @launched() >= old @launched() }
+
   // Nothing but a report confirms or discards an entry.
   claim every method except [hear] {
     @backlog.tally == old @backlog.tally and @backlog.discarded == old @backlog.discarded
@@ -69,9 +72,20 @@ pub fn Sender.tick(edit self, now: Tick) -> List<Outgoing> {
     sent.message is :entry(entry, :first) and @backlog.get(entry.position) == entry
   }
 
+  // The window is filled, and each entry that's launched is sent once, by the sender whose turn it
+  // is.
+  claim @launched() == min(@backlog.committed(), @backlog.discarded + window)
+  claim every flight in @flights[old @flights.size..] { flight.began == now }
+  claim result == range_list(old @launched(), @launched())
+    .flat_map(position => (old self).duty(Position(position), 0))
+
   var outgoing = List<Outgoing>()
   end = min(@backlog.committed(), @backlog.discarded + window)
   for position in @launched()..end {
+    invariant @launched() == position
+    invariant outgoing == range_list(old @launched(), position)
+      .flat_map(earlier => (old self).duty(Position(earlier), 0))
+
     flight = Flight.new(position, now)
     if @own_turn(flight) is some(send) { outgoing.push(send) }
     @flights.push(flight)

@@ -1,6 +1,7 @@
 import ./clusters { Clusters }
 import ./cut { Cut }
 import ./liar { Liar, Lie }
+import ./report { window }
 import ./samples { calm, cuts }
 import ./traffic { Kind }
 
@@ -27,6 +28,46 @@ test "when nothing goes wrong, each entry crosses once" {
   expect world.sent(:share) == 300 * (clusters.receivers - 1)
   expect world.senders.all(sender => sender.backlog.discarded == 300)
   expect world.network.traffic.total(:between_clusters).lost == 0
+}
+
+// One copy of an entry that got from a sender to a receiver.
+data Crossing { sender: Size, receiver: Size, position: Size }
+
+// Runs a scenario to its end, and returns what the network really carried between the clusters.
+fn crossings_in(scenario: Scenario) -> List<Crossing> {
+  var world = Simulator.new(scenario), crossings = List<Crossing>()
+  while not world.is_complete() {
+    expect world.now < scenario.give_up
+    var wire = copy world.network
+    for Envelope { from, to, message } in wire.take_arrivals(world.now) {
+      if (from, to, message) is (:sender(sender), :receiver(receiver), :entry(entry, _)) {
+        crossings.push(Crossing { sender, receiver, position: entry.position })
+      }
+    }
+
+    world.step()
+  }
+
+  expect world.sent(:first) + world.sent(:resend) == crossings.size
+  crossings
+}
+
+fn spread(loads: [Int]) -> Int { (loads.max() else 0) - (loads.min() else 0) }
+
+test "when nothing goes wrong, every sender and every link really carries an even share" {
+  clusters = Clusters { senders: each(1, 4, 7), receivers: each(3, 4), max_liars: 1 }
+  entries = 2 * window + 1
+  crossings = crossings_in(Scenario { ..calm(entries), clusters, rate: each(10, 1000) })
+  expect crossings.map(crossing => crossing.position).sorted() == List.filled_by(entries, n => n)
+
+  var by_sender = List.filled(clusters.senders, 0)
+  var by_link = List.filled(clusters.senders * clusters.receivers, 0)
+  for Crossing { sender, receiver, .. } in crossings {
+    by_sender[sender] += 1
+    by_link[sender * clusters.receivers + receiver] += 1
+  }
+
+  expect spread(by_sender) <= 1 and spread(by_link) <= 1
 }
 
 test "an empty stream is complete at once" { expect completed(calm(0)).now == 0 }
