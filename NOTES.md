@@ -1,6 +1,10 @@
 # Notes
 
 ## Open questions
+- The spec doesn't say whether a receiver may crash as well as lie. If a liar and one honest receiver
+  confirm an entry, and that receiver crashes before it has passed the entry on, the entry is gone
+  and the run stalls: `--entries 1 --liar r1:boast --cut r0-r2@0..20 --cut r0-r3@0..20 --cut r0@20..`.
+  The quorum stays as the spec gives it, so to be safe, `--max-liars` has to count crashes too.
 - The spec says that "one may lie", but also speaks of how many "could be lying". Here that number
   is a setting, which is 1 unless it's raised, and is never 0.
 - The spec doesn't say whether each cluster's own consensus is to be simulated. It isn't: the
@@ -14,7 +18,8 @@
 3. Honest receivers apply the county's entries in order, exactly once, and apply nothing else.
 4. A false report alone can never make a sender resend an entry.
 5. Every entry reaches every honest receiver in the end, as long as one sender can talk to a quorum
-   of honest receivers, and the honest receivers can reach each other.
+   of honest receivers, and the honest receivers can reach each other. It also holds for the rest if
+   some receivers crash, as long as those and the liars together are at most `--max-liars`.
 6. When nothing goes wrong, each entry crosses between the clusters once, and the senders share
    that work evenly.
 

@@ -1,6 +1,7 @@
 import ./clusters { Clusters }
 import ./cut { Cut }
 import ./liar { Liar, Lie }
+import ./network { Percent }
 import ./report { window }
 import ./samples { calm, cuts }
 import ./traffic { Kind }
@@ -157,6 +158,15 @@ fn member(clusters: Clusters, node: Node) -> Node {
   }
 }
 
+fn Outage.cut(self, clusters: Clusters) -> Cut {
+  Cut {
+    node: member(clusters, @node),
+    other: @other.map(other => member(clusters, other)),
+    from: @from,
+    healed: @from + @ticks,
+  }
+}
+
 data Storm {
   seed: Int,
   entries: Dozens,
@@ -179,13 +189,120 @@ test "the stream survives any mix of liars, crashed senders, outages and loss" (
   }
 
   crashes = List.filled_by(storm.crashed_senders, id => Cut { node: :sender(id), from: 3 * id })
-  outages = storm.outages.map(outage => Cut {
-    node: member(clusters, outage.node),
-    other: outage.other.map(other => member(clusters, other)),
-    from: outage.from,
-    healed: outage.from + outage.ticks,
-  })
-
+  outages = storm.outages.map(outage => outage.cut(clusters))
   Storm { entries, seed, loss, .. } = storm
   _ = completed(Scenario { ..calm(entries), clusters, seed, loss, liars, cuts: crashes + outages })
+}
+
+type Fault = lies(Lie) | crashes(Dozens)
+type Faults = List<Fault> where it.size <= 3
+type Overflow = Int where 1 <= it <= 2 * window
+
+// A storm that leaves little more than what rule 5 asks for: one sender with links to a quorum of
+// sound receivers, and a chain of links through all the sound receivers.
+data Siege {
+  seed: Int,
+  // How far the stream goes past one window.
+  overflow: Overflow,
+  is_committed_at_once: Bool,
+  loss: Dozens,
+  spare_senders: Few,
+  spare_receivers: Few,
+  faults: Faults,
+  // The share of all the other links that break for good.
+  breakage: Percent,
+  outages: List<Outage>,
+}
+
+fn links_of(clusters: Clusters) -> List<(Node, Node)> {
+  var links = List<(Node, Node)>()
+  for id in 0..clusters.receivers {
+    for sender in 0..clusters.senders { links.push((:sender(sender), :receiver(id))) }
+    for peer in 0..id { links.push((:receiver(peer), :receiver(id))) }
+  }
+
+  links
+}
+
+// Returns the scenario, and the sender that keeps its links.
+fn Siege.scenario(self) -> (Scenario, Size) {
+  max_liars = max(@faults.size, 1)
+  receivers = 2 * max_liars + 1 + @spare_receivers
+  clusters = Clusters { senders: 1 + @spare_senders, receivers, max_liars }
+  rate = if @is_committed_at_once { 3 * window } else { 4 }
+  var scenario = Scenario { ..calm(window + @overflow), clusters, rate, seed: @seed, loss: @loss }
+  scenario.cuts = @outages.map(outage => outage.cut(clusters))
+
+  var rng = random.new(@seed), ids = List.filled_by(receivers, id => id)
+  rng.shuffle(edit ids)
+  for at, fault in @faults {
+    match fault {
+      :lies(lie) => scenario.liars.push(Liar { receiver: ids[at], lie })
+      :crashes(from) => scenario.cuts.push(Cut { node: :receiver(ids[at]), from })
+    }
+  }
+
+  survivor = rng.below(clusters.senders)
+  sound = ids[@faults.size..].map(id => Node.receiver(id))
+  var lifelines = sound[..clusters.quorum()].map(node => (Node.sender(survivor), node))
+  for at in 1..sound.size { lifelines.push((sound[at - 1], sound[at])) }
+
+  for (a, b) in links_of(clusters) {
+    if lifelines.has((a, b)) or lifelines.has((b, a)) or rng.below(100) >= @breakage { continue }
+    scenario.cuts.push(Cut { node: a, other: b, from: rng.below(40) })
+  }
+
+  (scenario, survivor)
+}
+
+// A sender that's stranded by broken links would stall `run`, so this waits only for the survivor.
+fn outlast(siege: Siege) {
+  (scenario, survivor) = siege.scenario()
+  var world = Simulator.new(scenario), latest_progress = 0
+  while min(world.coverage.entries, world.senders[survivor].backlog.discarded) < scenario.entries {
+    before = world.work_done()
+    world.step()
+    if world.work_done() > before { latest_progress = world.now }
+    expect world.now - latest_progress < scenario.give_up
+  }
+
+  for id, receiver in world.receivers {
+    if scenario.waits_for(:receiver(id)) { expect receiver.replica.applied == world.stream }
+  }
+
+  if siege.breakage == 0 { expect world.run() == :complete }
+}
+
+test "a stream that overflows the window outlasts crashes, liars and broken links" (siege: Siege) {
+  set_time_limit(120s)
+  outlast(siege)
+}
+
+test "the longest stream outlasts the worst siege, whatever the liar does" {
+  set_time_limit(120s)
+  outlast(Siege {
+    seed: 1,
+    overflow: 2 * window,
+    is_committed_at_once: true,
+    loss: 40,
+    spare_senders: 3,
+    spare_receivers: 0,
+    faults: [:lies(each(Lie.all)), :crashes(10)],
+    breakage: 100,
+    outages: [],
+  })
+}
+
+test "a receiver that crashes as the only honest holder of an entry takes that entry with it" {
+  liars = [Liar { receiver: 1, lie: :boast }]
+  scenario = Scenario { ..calm(1), liars, cuts: cuts("r0-r2@0..20 r0-r3@0..20 r0@20..") }
+  var world = Simulator.new(Scenario { ..scenario, give_up: 200 })
+  expect world.run() == :stalled and world.delivered() == 1
+  expect world.receivers.map(receiver => receiver.replica.applied.size) == [1, 1, 0, 0]
+
+  // The stream survives if the clusters allow for the crash as if it were another liar.
+  _ = completed(Scenario {
+    ..scenario,
+    clusters: Clusters { senders: 4, receivers: 5, max_liars: 2 },
+  })
 }
