@@ -11,11 +11,12 @@ import ./timing { Tick }
 
 pub type Sender {
   clusters: Clusters,
-  id: Size,
+  pub readonly id: Size,
   pub readonly backlog: Backlog,
   flights: List<Flight> = [],
 }
   claim @backlog.tally.clusters == @clusters
+  claim every method { @id == old @id and @clusters == old @clusters }
 
   // The entries in flight are the first that it keeps, up to one window of them.
   claim @flights.size <= window and @launched() <= @backlog.committed()
@@ -42,7 +43,8 @@ pub type Sender {
 
 pub fn Sender.new(clusters: Clusters, id: Size) -> Sender {
   require id < clusters.senders
-  claim result.backlog.tally.clusters == clusters and result.backlog.committed() == 0
+  claim result.id == id and result.backlog.tally.clusters == clusters
+  claim result.backlog.committed() == 0
   claim result.backlog.tally.confirmed.all(progress => progress == 0)
 
   Sender { clusters, id, backlog: Backlog.new(clusters) }

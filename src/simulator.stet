@@ -33,7 +33,10 @@ pub type Simulator {
 }
   claim @senders.size == @scenario.clusters.senders
   claim @receivers.size == @scenario.clusters.receivers
-  claim every sender in @senders { sender.backlog.tally.clusters == @scenario.clusters }
+  claim every id, sender in @senders {
+    sender.id == id and sender.backlog.tally.clusters == @scenario.clusters
+  }
+
   claim @committed <= @stream.size
   claim every position, entry in @stream { entry.position == position and entry.is_genuine() }
 
@@ -145,6 +148,8 @@ pub fn Simulator.new(scenario: Scenario, follow: Position? = none) -> Simulator 
 }
 
 pub fn Simulator.run(edit self) -> Ending {
+  claim never uses Sender.hear except [Simulator.deliver]
+
   // It takes more liars than the clusters allow for to lose an entry.
   claim if @scenario.has_few_liars() { result is not :betrayed(_) }
 
@@ -225,6 +230,13 @@ fn Simulator.commit_due_entries(edit self) {
 
 fn Simulator.deliver(edit self, envelope: Envelope) {
   proved require @could_send(envelope.from, envelope.message)
+
+  // A sender hears a report just as it arrived, under its author's name.
+  claim before Sender.hear(sender, author, report, now) {
+    envelope
+        == Envelope { from: :receiver(author), to: :sender(sender.id), message: :report(report) }
+      and now == old @now
+  }
 
   Envelope { from, to, message } = envelope
   before = @progress(to)
