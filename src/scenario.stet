@@ -67,5 +67,10 @@ pub fn Scenario.is_honest(self, node: Node) -> Bool { @lie_of(node) is none }
 
 // A run doesn't wait for a liar, or for a node that's cut off for good, as if it had crashed.
 pub fn Scenario.waits_for(self, node: Node) -> Bool {
+  claim result
+    == (not (node is :receiver(id) and @names_liar(id)) and every cut in @cuts {
+      cut.node != node or cut.other is not none or cut.healed is not none
+    })
+
   @is_honest(node) and not @cuts.any(cut => cut.isolates_for_good(node))
 }

@@ -105,6 +105,17 @@ pub proof fn only_the_stream_is_applied(world: Simulator) {
   }
 }
 
+// True if a sender has discarded the entry, and no honest receiver has applied it.
+spec fn Simulator.has_lost(self, position: Position) -> Bool {
+  @senders.any(sender => position < sender.backlog.discarded) and every id, receiver in @receivers {
+    @scenario.names_liar(id) or position >= receiver.replica.applied.size
+  }
+}
+
+spec fn Simulator.has_lost_nothing(self) -> Bool {
+  every position: Position { not @has_lost(position) }
+}
+
 // At every moment of a run, an honest receiver has applied all that any sender has discarded.
 pub proof fn no_entry_is_lost(world: Simulator) {
   require world.scenario.has_few_liars()
@@ -134,6 +145,7 @@ pub proof fn no_entry_is_lost(world: Simulator) {
 
 pub fn Simulator.new(scenario: Scenario, follow: Position? = none) -> Simulator {
   claim result.scenario == scenario and result.stream == scenario.stream()
+  claim result.has_lost_nothing()
 
   clusters = scenario.clusters
   Simulator {
@@ -153,7 +165,17 @@ pub fn Simulator.run(edit self) -> Ending {
   // It takes more liars than the clusters allow for to lose an entry.
   claim if @scenario.has_few_liars() { result is not :betrayed(_) }
 
-  // A run isn't called complete while a receiver that it waits for lacks any of the stream.
+  // However many lie, a run is called unsafe exactly if it has lost an entry.
+  claim if result is :betrayed(position) { @has_lost(position) }
+  claim if (old self).has_lost_nothing() and result is not :betrayed(_) { @has_lost_nothing() }
+
+  // A run isn't called complete while a node that it waits for has any of the stream left to do.
+  claim every id, sender in @senders {
+    if result is :complete and @scenario.waits_for(:sender(id)) {
+      sender.backlog.discarded == @stream.size
+    }
+  }
+
   claim every id, receiver in @receivers {
     if result is :complete and @scenario.waits_for(:receiver(id)) {
       receiver.replica.applied == @stream
@@ -186,6 +208,10 @@ pub fn Simulator.delivered(self) -> Size {
 fn Simulator.best_honest_progress(self) -> Size {
   claim every id, receiver in @receivers {
     @scenario.names_liar(id) or receiver.replica.applied.size <= result
+  }
+
+  claim result == 0 or any id, receiver in @receivers {
+    not @scenario.names_liar(id) and receiver.replica.applied.size == result
   }
 
   var best = 0

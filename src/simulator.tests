@@ -93,6 +93,28 @@ test "if only one receiver can be reached, the run stalls and the senders keep e
   expect world.receivers[0].replica.applied.size == 1 and world.delivered() == 0
 }
 
+test "a node that's stranded by broken links is waited for, so the run stalls" {
+  links = each("s0-r0 s0-r1 s0-r2", "r3-s0 r3-s1 r3-s2 r3-s3 r3-r0 r3-r1 r3-r2")
+  var world = Simulator.new(Scenario { ..calm(8), cuts: cuts(links), give_up: 100 })
+  expect world.run() == :stalled and world.delivered() == 8
+}
+
+test "a run gives up just that many ticks after any node last applied or discarded an entry" {
+  // In the first run a sender is the last to make progress, and in the second a receiver is.
+  links = each("s0-r0 s0-r1 s0-r2", "s0-r0 s0-r1 s0-r2 r3@0..70")
+  scenario = Scenario { ..calm(8), cuts: cuts(links), give_up: 100 }
+  nodes = [0, 1, 2, 3].flat_map(id => [Node.sender(id), Node.receiver(id)])
+  var watched = Simulator.new(scenario), latest_progress = 0
+  while watched.now < 300 {
+    before = nodes.map(node => watched.progress(node))
+    watched.step()
+    if nodes.map(node => watched.progress(node)) != before { latest_progress = watched.now }
+  }
+
+  var world = Simulator.new(scenario)
+  expect world.run() == :stalled and world.now == latest_progress + 100
+}
+
 test "a receiver that comes back after the senders discarded everything catches up" {
   world = completed(Scenario { ..calm(300), cuts: cuts("r3@0..300") })
   expect world.sent(:repair) == 300
