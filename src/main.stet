@@ -12,6 +12,11 @@ table exit_code(ending: Ending) -> u8 {
 }
 
 fn main() -> u8 {
+  // The command never exits as unsafe unless it names more liars than it allows for.
+  claim every cli.read<Options>(_, _, _, _, _) returned asked {
+    if asked.liars.size <= asked.max_liars { result != 3 }
+  }
+
   options = cli.read<Options>("tell") catch e { return cli.report(e) }
   scenario = options.scenario() catch e { return cli.report(e) }
 

@@ -31,6 +31,14 @@ pub Options is cli.Cli {
 }
 
 pub fn Options.scenario(self) -> Scenario {
+  // The run is the one that was asked for, so what's proved of a scenario holds of a command line.
+  claim if succeeds {
+    (result.clusters.senders, result.clusters.receivers) == (@senders, @receivers)
+      and (result.clusters.max_liars, result.liars) == (@max_liars, @liars)
+      and (result.entries, result.rate, result.seed) == (@entries, @rate, @seed)
+      and (result.loss, result.cuts, result.give_up) == (@loss, @cuts, @give_up)
+  }
+
   Options { senders, receivers, max_liars, entries, rate, loss, cuts, liars, seed, give_up, .. } =
     self
   if not can_outvote(receivers, max_liars) {
