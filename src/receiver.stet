@@ -78,8 +78,28 @@ pub fn Receiver.tick(edit self, now: Tick) -> List<Outgoing> {
 // The senders discard an entry once a quorum has it, so the rest can only get it from a peer. An
 // entry that came since the previous round is left out, as its share may still be on the way.
 fn Receiver.repair(self, peer: Node, report: Report) -> List<Outgoing> {
+  // Every gap that it can fill is filled, and one request costs at most a window of entries.
+  claim result.size <= window and result.all(sent => sent.to == peer)
+  claim every position: Position {
+    if report.lacks(position) and @previous_round.holds(position) {
+      any sent in result {
+        sent.message is :entry(entry, _) and entry.position == position
+      }
+    }
+  }
+
   var repairs = List<Outgoing>()
   for offset in 0..window {
+    invariant every position: Position {
+      if position < report.progress + offset
+          and report.lacks(position)
+          and @previous_round.holds(position) {
+        any sent in repairs {
+          sent.message is :entry(entry, _) and entry.position == position
+        }
+      }
+    }
+
     // A liar's progress may be so high that its window runs past the last possible position.
     position = Position.of(report.progress + offset) else break
     if report.lacks(position) and @previous_round.holds(position) {

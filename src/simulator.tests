@@ -216,6 +216,28 @@ test "the stream survives any mix of liars, crashed senders, outages and loss" (
   _ = completed(Scenario { ..calm(entries), clusters, seed, loss, liars, cuts: crashes + outages })
 }
 
+// A run with sound links, in which any liars only report false gaps.
+data Lull { seed: Int, rate: Dozens, spare_senders: Dozens, spare_liars: Few, has_deniers: Bool }
+
+test "nothing is resent while the links are sound, at any width and despite false gaps" (
+  lull: Lull,
+) {
+  set_time_limit(120s)
+  max_liars = 1 + lull.spare_liars
+  clusters = Clusters { senders: 1 + lull.spare_senders, receivers: 2 * max_liars + 1, max_liars }
+  deniers = if lull.has_deniers { max_liars } else { 0 }
+  liars = List.filled_by(deniers, receiver => Liar { receiver, lie: :deny })
+  world = completed(Scenario {
+    ..calm(2 * window),
+    clusters,
+    liars,
+    seed: lull.seed,
+    rate: 1 + lull.rate,
+  })
+
+  expect world.sent(:first) == 2 * window and world.sent(:resend) == 0
+}
+
 type Fault = lies(Lie) | crashes(Dozens)
 type Faults = List<Fault> where it.size <= 3
 type Overflow = Int where 1 <= it <= 2 * window
