@@ -24,6 +24,7 @@ pub proof fn shares_are_even(clusters: Clusters, one: Size, other: Size, entries
   require one < clusters.senders, other < clusters.senders
   claim share_of(clusters, one, entries) <= share_of(clusters, other, entries) + 1
 
+  // Each gets one entry for every whole lap of the senders, and at most one from the last lap.
   exact_share(clusters, one, entries)
   exact_share(clusters, other, entries)
 }

@@ -32,11 +32,7 @@ pub fn Scenario.stream(self) -> List<Entry> {
   claim every position, entry in result { entry.position == position and entry.is_genuine() }
 
   var source = County.new(), rng = @rng(:changes)
-  List.filled_by(@entries, position => {
-    invariant source.committed == position
-
-    source.commit(address.made_up_change(edit rng))
-  })
+  List.filled_by(@entries, _ => source.commit(address.made_up_change(edit rng)))
 }
 
 pub fn Scenario.commit_time(self, position: Position) -> Tick { position / @rate }

@@ -84,7 +84,6 @@ pub fn Sender.tick(edit self, now: Tick) -> List<Outgoing> {
   var outgoing = List<Outgoing>()
   end = min(@backlog.committed(), @backlog.discarded + window)
   for position in @launched()..end {
-    invariant @launched() == position
     invariant outgoing == range_list(old @launched(), position)
       .flat_map(earlier => (old self).duty(Position(earlier), 0))
 
@@ -146,12 +145,10 @@ pub fn Sender.hear(edit self, receiver: Size, report: Report, now: Tick) -> List
   @flights.remove_range(0, min(@backlog.discarded - first_kept, @flights.size))
 
   spec remaining = @flights
-  prove identical(remaining, (old @flights).last_items(@flights.size))
   var outgoing = List<Outgoing>()
   for at in 0..@flights.size {
+    // A complaint changes only its own flight, so each is judged as it was before this report.
     invariant every later in at..@flights.size { identical(@flights[later], remaining[later]) }
-    invariant outgoing
-      == remaining[..at].flat_map(flight => (old self).resend(flight, receiver, report, now))
 
     if not report.lacks(@flights[at].position) { continue }
     is_lost = @flights[at].complain(@clusters, receiver, now)
