@@ -160,6 +160,7 @@ pub fn Simulator.new(scenario: Scenario, follow: Position? = none) -> Simulator 
 
 pub fn Simulator.run(edit self) -> Ending {
   claim never uses Sender.hear except [Simulator.deliver]
+  claim never uses Network.send except [Simulator.send]
 
   // It takes more liars than the clusters allow for to lose an entry.
   claim if @scenario.has_few_liars() { result is not :betrayed(_) }
@@ -287,6 +288,12 @@ fn Simulator.progress(self, node: Node) -> Size {
 
 fn Simulator.send(edit self, from: Node, messages: [Outgoing]) {
   proved require every truth in messages { @could_send(from, truth.message) }
+
+  // Only a liar's messages are altered, and nobody's go out under another's name.
+  claim before Network.send(_, author, outgoing, _) {
+    author == from
+      and (messages.has(outgoing) or (from is :receiver(id) and (old @scenario).names_liar(id)))
+  }
 
   for truth in messages {
     var outgoing = truth
