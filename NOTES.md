@@ -1,10 +1,11 @@
 # Notes
 
 ## Open questions
-- The spec doesn't say whether a receiver may crash as well as lie. If a liar and one honest receiver
-  confirm an entry, and that receiver crashes before it has passed the entry on, the entry is gone
-  and the run stalls: `--entries 1 --liar r1:boast --cut r0-r2@0..20 --cut r0-r3@0..20 --cut r0@20..`.
-  The quorum stays as the spec gives it, so to be safe, `--max-liars` has to count crashes too.
+- The spec doesn't say whether a receiver may crash as well as lie. If a liar and one honest
+  receiver confirm an entry, and that receiver crashes before it has passed the entry on, the entry
+  is gone and the run stalls. The quorum stays as the spec gives it, so to be safe, `--max-liars`
+  has to count crashes too. To see it, run
+  `tell --entries 1 --liar r1:boast --cut r0-r2@0..20 --cut r0-r3@0..20 --cut r0@20..`.
 - The spec says that "one may lie", but also speaks of how many "could be lying". Here that number
   is a setting, which is 1 unless it's raised, and is never 0.
 - The spec doesn't say whether each cluster's own consensus is to be simulated. It isn't: the

@@ -59,23 +59,39 @@ The nodes do no input or output. src/simulator.stet carries their messages over 
 
 ## What's proved, and what's tested
 
-These are proved of each node's rules, for any cluster size and whatever messages it hears:
-- An entry counts as delivered exactly when more receivers have confirmed it than could be lying,
-  and a sender discards only delivered entries. A report counts only for the receiver it came from.
-- An honest receiver has applied everything that a sender has discarded, whatever the liars said,
-  provided that there are at most `--max-liars` of them and that no honest receiver is credited
-  with more than it applied. An honest receiver's reports give exactly what it has applied.
-- A receiver applies only entries that pass the certificate check, in order, with none skipped,
-  repeated or undone. Its register has each resident's latest applied address.
-- A sender's next attempt at an entry begins only on complaints from more receivers than could be
-  lying.
+The proofs hold for any cluster size, stream, seed, loss and cuts. They're about runs that don't
+panic or run out of memory, and they don't show that a run ends. That's only tested.
 
-These are only tested, on examples and on generated mixes of liars, crashes, outages and loss:
-- That the network passes reports on unaltered under their authors' names, which joins the proofs
-  of the single nodes together. Every run also checks, on each tick, that an honest receiver has
-  applied whatever has been discarded.
-- That the certificate check refuses an altered entry. There's no cryptography: the compiler lets
-  only the simulated county make a certificate.
-- That every entry arrives in the end, that the work is shared evenly, that an entry is sent only
-  when an attempt begins, and that each crosses just once if nothing goes wrong.
-- The command line, the counts and the comparison.
+These are proved of whole runs, with the real nodes, network and liars (src/simulator.stet):
+- If at most `--max-liars` receivers lie, then at every moment an honest receiver has applied all
+  that any sender has discarded, whatever the liars report. So the command can't exit with 3. That
+  receiver may since have been cut off, which NOTES.md raises as a question.
+- However many lie, each receiver has applied the start of what the county has committed, in order,
+  with nothing altered, skipped, repeated or undone. There's no cryptography: the compiler lets only
+  the simulated county make a certificate, and a copy is proved to fit no other entry.
+- An honest node's messages are never altered, and no message arrives under another's name.
+- A run is reported as unsafe exactly if it ends with an entry discarded that no honest receiver has
+  applied. It's reported as complete only if every node that it waits for has applied or discarded
+  the whole stream.
+
+These are proved of each node, whatever messages it hears:
+- An entry counts as delivered exactly when more receivers have confirmed it than could be lying,
+  and a sender discards only delivered entries. Nothing but a receiver's own report confirms for it.
+- A sender resends an entry exactly when more receivers than could be lying have reported it overdue
+  since the last attempt, and the next attempt is its turn. So one of them is honest, if the liars
+  are within `--max-liars`. The entry may have arrived since that report was made.
+- Apart from resends, a sender sends each entry of its own part once as it enters the window, unless
+  it's delivered by then, and sends nothing else. The senders' parts differ by at most one entry. No
+  sender has more than 256 entries in flight.
+- An honest receiver confirms exactly what it has applied, and complains only of entries that it
+  lacks. It keeps every genuine entry, and applies it as soon as it has all those before it. Its
+  register has each resident's latest applied address.
+
+These are only tested:
+- That every entry arrives in the end. Generated runs mix liars, crashed senders and receivers,
+  outages, loss, and links that break for good, on streams of up to three windows.
+- That a sender waits long enough, so that each entry crosses just once if nothing goes wrong, or if
+  liars only report false gaps. That every sender and link then really carries an even share.
+- That resends try every link, that each liar tells the lie that it's named for, and when a run
+  gives up.
+- Reading the command line, what's printed, the counts and the comparison.
