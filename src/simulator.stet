@@ -133,6 +133,8 @@ pub proof fn no_entry_is_lost(world: Simulator) {
 
   few_lie(world.scenario, world.receivers.size)
   prove truths.count(truth => truth.is_lying) <= world.scenario.liars.size
+
+  // No honest receiver is credited with too much, so each sender's own proof applies.
   prove every sender in world.senders {
     any truth in truths {
       not truth.is_lying and truth.applied >= sender.backlog.discarded
