@@ -140,7 +140,10 @@ pub proof fn no_entry_is_lost(world: Simulator) {
       not truth.is_lying and truth.applied >= sender.backlog.discarded
     }
   } by {
-    if sender.backlog.discarded > 0 { nothing_is_lost(sender.backlog, truths) }
+    if sender.backlog.discarded > 0 {
+      // Its last discarded entry had a quorum, and so a true confirmation.
+      nothing_is_lost(sender.backlog, truths)
+    }
   }
 }
 
