@@ -118,3 +118,11 @@ test "one entry can be followed past a lost send, a forger and a broken link" wi
     expect outcome.exit_code == 0 and outcome.stdout.starts_with(expected)
   })
 }
+
+test "a receiver is waited for until its crash really comes" with scenarios {
+  with_tool(() => {
+    outcome = run_command("--entries 8 --cut r3@0..100 --cut r3@9000..")
+    expect outcome.exit_code == 0
+    expect outcome.stdout.contains("r3  applied 8, has 8 on the register\n")
+  })
+}
