@@ -61,6 +61,13 @@ pub fn Scenario.lie_of(self, node: Node) -> Lie? {
 
 pub fn Scenario.is_honest(self, node: Node) -> Bool { @lie_of(node) is none }
 
+// True if every message to or from the node is lost, from this tick on.
+pub spec fn Scenario.is_out_of_reach(self, node: Node, now: Tick) -> Bool {
+  every other: Node, later: Tick {
+    later < now or any cut in @cuts { cut.blocks(node, other, later) }
+  }
+}
+
 // A run doesn't wait for a liar, or for a node that's cut off for good, as if it had crashed.
 pub fn Scenario.waits_for(self, node: Node) -> Bool {
   claim result

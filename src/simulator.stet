@@ -187,6 +187,19 @@ pub fn Simulator.run(edit self) -> Ending {
     }
   }
 
+  // So it leaves no honest node behind that a message could still reach.
+  claim every id, sender in @senders {
+    if result is :complete and sender.backlog.discarded != @stream.size {
+      @scenario.is_out_of_reach(:sender(id), @now)
+    }
+  }
+
+  claim every id, receiver in @receivers {
+    if result is :complete and receiver.replica.applied != @stream {
+      @scenario.names_liar(id) or @scenario.is_out_of_reach(:receiver(id), @now)
+    }
+  }
+
   var idle_ticks = 0
   while not @is_complete() {
     if idle_ticks >= @scenario.give_up { return :stalled }
