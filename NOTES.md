@@ -26,10 +26,11 @@
 
 ## Other rules
 - There have to be more than twice as many receivers as could be lying, and at least one receiver
-  that's honest and isn't cut off for good. Other command lines are refused.
+  that's honest and is never to be cut off for good. Other command lines are refused.
 - A run is complete when every receiver has applied the stream and every sender has discarded it,
-  leaving out liars and nodes that one `--cut` isolates for good. "Applied everywhere" leaves out
-  the same nodes. A node that's stranded by several cut links is waited for, so that run stalls.
+  leaving out liars and nodes that one `--cut` has isolated for good. Until that cut begins, its node
+  is waited for. "Applied everywhere" and the delay leave out the same nodes, in both protocols. A
+  node that's stranded by several cut links is waited for, so that run stalls.
 - A run stalls after `--give-up` ticks in which no node applied or discarded anything, even if a cut
   would have healed later.
 - A message takes 3 to 6 ticks between the clusters, and 1 or 2 among the receivers. A cut loses the

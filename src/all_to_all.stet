@@ -4,15 +4,17 @@ import ./coverage { Coverage }
 import ./message { Outgoing }
 import ./replica { Replica }
 import ./scenario { Scenario }
+import ./timing { Tick }
 import ./traffic { Traffic }
 
 pub data Baseline { traffic: Traffic, coverage: Coverage }
 
-pub fn run(scenario: Scenario) -> Baseline {
+// It lasts at least as long as the run that it's compared with, so that it meets the same crashes.
+pub fn run(scenario: Scenario, min_ticks: Tick = 0) -> Baseline {
   var unsent = Deque.of(scenario.stream()), network = scenario.network()
   var replicas = List.filled(scenario.clusters.receivers, Replica.new())
   var coverage = Coverage {}, now = 0
-  while not (unsent.is_empty() and network.is_quiet()) {
+  while now < min_ticks or not (unsent.is_empty() and network.is_quiet()) {
     while unsent.first() is some(entry) and scenario.commit_time(entry.position) <= now {
       for receiver in 0..scenario.clusters.receivers {
         outgoing = Outgoing { to: :receiver(receiver), message: :entry(entry, :first) }

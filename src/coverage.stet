@@ -8,12 +8,12 @@ pub data Coverage { entries: Size = 0, total_delay: Int = 0, worst_delay: Int = 
 // `progress` has the number of entries that each receiver has applied.
 pub fn Coverage.observe(edit self, scenario: Scenario, progress: [Size], now: Tick) {
   claim every id, applied in progress {
-    if scenario.waits_for(:receiver(id)) { @entries <= applied }
+    if scenario.waits_for(:receiver(id), now) { @entries <= applied }
   }
 
   var least = scenario.entries
   for id, applied in progress {
-    if scenario.waits_for(:receiver(id)) { least = min(least, applied) }
+    if scenario.waits_for(:receiver(id), now) { least = min(least, applied) }
   }
 
   for position in @entries..least {

@@ -18,8 +18,8 @@ pub fn Cut.blocks(self, a: Node, b: Node, now: Tick) -> Bool {
   (a, b) == (@node, other) or (b, a) == (@node, other)
 }
 
-pub fn Cut.isolates_for_good(self, node: Node) -> Bool {
-  @node == node and @other is none and @healed is none
+pub fn Cut.has_isolated_for_good(self, node: Node, now: Tick) -> Bool {
+  @node == node and @other is none and @healed is none and @from <= now
 }
 
 pub Cut is Shown {

@@ -5,6 +5,7 @@ import ./cut { Cut }
 import ./liar { Liar }
 import ./network { Percent }
 import ./scenario { Scenario }
+import ./timing { last_tick }
 
 // Simulates a county's cluster passing its address changes to the state's cluster.
 pub data Options {
@@ -74,7 +75,7 @@ fn check_member(clusters: Clusters, node: Node) {
 // With no receiver to wait for, a run would look complete though nobody had applied anything.
 fn check_has_witness(scenario: Scenario) {
   for id in 0..scenario.clusters.receivers {
-    if scenario.waits_for(:receiver(id)) { return }
+    if scenario.waits_for(:receiver(id), last_tick) { return }
   }
 
   fail invalid("every receiver is a liar or is cut off for good")

@@ -68,12 +68,12 @@ pub spec fn Scenario.is_out_of_reach(self, node: Node, now: Tick) -> Bool {
   }
 }
 
-// A run doesn't wait for a liar, or for a node that's cut off for good, as if it had crashed.
-pub fn Scenario.waits_for(self, node: Node) -> Bool {
+// A run doesn't wait for a liar, or for a node once it's cut off for good, as if it had crashed.
+pub fn Scenario.waits_for(self, node: Node, now: Tick) -> Bool {
   claim result
     == (not (node is :receiver(id) and @names_liar(id)) and every cut in @cuts {
-      cut.node != node or cut.other is not none or cut.healed is not none
+      cut.node != node or cut.other is not none or cut.healed is not none or now < cut.from
     })
 
-  @is_honest(node) and not @cuts.any(cut => cut.isolates_for_good(node))
+  @is_honest(node) and not @cuts.any(cut => cut.has_isolated_for_good(node, now))
 }

@@ -64,7 +64,9 @@ pub type Simulator {
 
   // The coverage counts no entry that a receiver which the run waits for has yet to apply.
   claim every id, receiver in @receivers {
-    if @scenario.waits_for(:receiver(id)) { @coverage.entries <= receiver.replica.applied.size }
+    if @scenario.waits_for(:receiver(id), @now) {
+      @coverage.entries <= receiver.replica.applied.size
+    }
   }
 
   claim every method { @scenario == old @scenario and @stream == old @stream }
@@ -176,13 +178,13 @@ pub fn Simulator.run(edit self) -> Ending {
 
   // A run isn't called complete while a node that it waits for has any of the stream left to do.
   claim every id, sender in @senders {
-    if result is :complete and @scenario.waits_for(:sender(id)) {
+    if result is :complete and @scenario.waits_for(:sender(id), @now) {
       sender.backlog.discarded == @stream.size
     }
   }
 
   claim every id, receiver in @receivers {
-    if result is :complete and @scenario.waits_for(:receiver(id)) {
+    if result is :complete and @scenario.waits_for(:receiver(id), @now) {
       receiver.replica.applied == @stream
     }
   }
@@ -242,7 +244,9 @@ fn Simulator.best_honest_progress(self) -> Size {
 
 fn Simulator.is_complete(self) -> Bool {
   for id, sender in @senders {
-    if sender.backlog.discarded < @stream.size and @scenario.waits_for(:sender(id)) { return false }
+    if sender.backlog.discarded < @stream.size and @scenario.waits_for(:sender(id), @now) {
+      return false
+    }
   }
 
   @delivered() == @stream.size and @coverage.entries == @stream.size

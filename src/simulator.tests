@@ -12,7 +12,9 @@ fn completed(scenario: Scenario) -> Simulator {
   expect world.run() == :complete
   expect world.delivered() == scenario.entries
   for id, receiver in world.receivers {
-    if scenario.waits_for(:receiver(id)) { expect receiver.replica.applied == scenario.stream() }
+    if scenario.waits_for(:receiver(id), world.now) {
+      expect receiver.replica.applied == scenario.stream()
+    }
   }
 
   world
@@ -311,7 +313,9 @@ fn outlast(siege: Siege) {
   }
 
   for id, receiver in world.receivers {
-    if scenario.waits_for(:receiver(id)) { expect receiver.replica.applied == world.stream }
+    if scenario.waits_for(:receiver(id), world.now) {
+      expect receiver.replica.applied == world.stream
+    }
   }
 
   if siege.breakage == 0 { expect world.run() == :complete }

@@ -3,7 +3,6 @@ import unicode
 import ./all_to_all { Baseline }
 import ./clusters { Node }
 import ./coverage { Coverage }
-import ./scenario { Scenario }
 import ./simulator { Ending, Simulator }
 import ./timing { Distance }
 import ./traffic { Count, Kind, Traffic }
@@ -44,7 +43,7 @@ fn node_table(world: Simulator) -> Text {
     discarded = sender.backlog.discarded
     kept = sender.backlog.committed() - discarded
     state = "discarded {discarded.with_commas()}, keeps {kept.with_commas()}"
-    rows.push([label(world.scenario, :sender(id)), state])
+    rows.push([label(world, :sender(id)), state])
   }
 
   for id, receiver in world.receivers {
@@ -54,15 +53,15 @@ fn node_table(world: Simulator) -> Text {
       state += ", refused {receiver.forgeries_refused.with_commas()} as forged"
     }
 
-    rows.push([label(world.scenario, :receiver(id)), state])
+    rows.push([label(world, :receiver(id)), state])
   }
 
   unicode.format_table(rows, [])
 }
 
-fn label(scenario: Scenario, node: Node) -> Text {
-  if scenario.lie_of(node) is some(lie) { return "{node} (liar: {lie.name})" }
-  if scenario.waits_for(node) { "{node}" } else { "{node} (cut off)" }
+fn label(world: Simulator, node: Node) -> Text {
+  if world.scenario.lie_of(node) is some(lie) { return "{node} (liar: {lie.name})" }
+  if world.scenario.waits_for(node, world.now) { "{node}" } else { "{node} (cut off)" }
 }
 
 fn traffic_table(traffic: Traffic) -> Text {

@@ -1,12 +1,13 @@
 import ./all_to_all
 import ./cut { Cut }
 import ./samples { calm }
+import ./scenario { Scenario }
 
 // Returns what the command would print, and the tick at which the run ended.
 fn outcome_of(scenario: Scenario) -> (Text, Size) {
   var world = Simulator.new(scenario)
   ending = world.run()
-  (describe(world, ending, all_to_all.run(scenario)), world.now)
+  (describe(world, ending, all_to_all.run(scenario, world.now)), world.now)
 }
 
 type Dozens = Int where 0 <= it <= 40

@@ -4,6 +4,8 @@ import ./clusters { Clusters }
 
 pub type Tick = Size
 
+pub const last_tick: Tick = 1 << 56
+
 // How many ticks a message takes, if it arrives at all.
 pub table Distance | fastest: Tick | slowest: Tick {
   between_clusters | 3             | 6
