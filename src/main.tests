@@ -136,3 +136,12 @@ test "both protocols leave out a receiver that crashes after all to all has fini
     expect outcome.stdout.contains("entries applied everywhere                8           8\n")
   })
 }
+
+test "an early discard is unsafe, though the entry was to be applied in that tick" with scenarios {
+  with_tool(() => {
+    outcome = run_command("--entries 2 --liar r2:boast --liar r3:boast --seed 2 --follow 1")
+    expect outcome.stdout.contains("(due at 5)\ntick 5: s3 has a quorum, and discards it\n")
+    expect outcome.exit_code == 3
+    expect outcome.stdout.contains("was discarded before any honest receiver applied it.")
+  })
+}
