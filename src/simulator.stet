@@ -176,6 +176,12 @@ pub fn Simulator.run(edit self) -> Ending {
   claim if result is :betrayed(position) { @has_lost(position) }
   claim if (old self).has_lost_nothing() and result is not :betrayed(_) { @has_lost_nothing() }
 
+  // Once an entry is lost nothing more is delivered, so no receiver can hide that by catching up.
+  claim never uses Receiver.hear except [Simulator.deliver]
+  claim before Simulator.deliver(world, _) {
+    if (old self).has_lost_nothing() { world.has_lost_nothing() }
+  }
+
   // A run isn't called complete while a node that it waits for has any of the stream left to do.
   claim every id, sender in @senders {
     if result is :complete and @scenario.waits_for(:sender(id), @now) {
