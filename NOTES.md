@@ -33,6 +33,8 @@
   node that's stranded by several cut links is waited for, so that run stalls.
 - A run stalls after `--give-up` ticks in which no node applied or discarded anything, even if a cut
   would have healed later.
+- A run ends as unsafe at the very report that makes a sender discard an entry too soon. The other
+  messages that were due in that tick never arrive.
 - A message takes 3 to 6 ticks between the clusters, and 1 or 2 among the receivers. A cut loses the
   messages that are sent while it lasts, and not those already on their way.
 - At most 256 entries are in flight. If the county commits faster than they're delivered, the rest

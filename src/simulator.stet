@@ -266,7 +266,17 @@ fn Simulator.work_done(self) -> Int {
 
 fn Simulator.step(edit self) {
   @commit_due_entries()
-  for envelope in @network.take_arrivals(@now) { @deliver(envelope) }
+  for envelope in @network.take_arrivals(@now) {
+    invariant if (old self).has_lost_nothing() { @has_lost_nothing() }
+
+    before = @progress(envelope.to)
+    @deliver(envelope)
+    has_discarded = envelope.to is :sender(_) and @progress(envelope.to) > before
+
+    // A lost entry ends the run. A later arrival could hide the loss, so the rest are dropped.
+    if has_discarded and @progress(envelope.to) > @best_honest_progress() { break }
+  }
+
   for id in 0..@senders.size { @send(:sender(id), @senders[id].tick(@now)) }
   for id in 0..@receivers.size { @send(:receiver(id), @receivers[id].tick(@now)) }
 
@@ -275,6 +285,10 @@ fn Simulator.step(edit self) {
 }
 
 fn Simulator.commit_due_entries(edit self) {
+  claim every id, sender in old @senders {
+    @senders[id].backlog.discarded == sender.backlog.discarded
+  }
+
   while @committed < @stream.size and @scenario.commit_time(@committed) <= @now {
     for edit sender in @senders { sender.commit(@stream[@committed]) }
     @story.note_commit(@stream[@committed], @now)
@@ -290,6 +304,11 @@ fn Simulator.deliver(edit self, envelope: Envelope) {
     envelope
         == Envelope { from: :receiver(author), to: :sender(sender.id), message: :report(report) }
       and now == old @now
+  }
+
+  // No other sender discards anything.
+  claim every id, sender in old @senders {
+    envelope.to == :sender(id) or @senders[id].backlog.discarded == sender.backlog.discarded
   }
 
   Envelope { from, to, message } = envelope
