@@ -134,6 +134,8 @@ pub proof fn no_entry_is_lost(world: Simulator) {
   })
 
   few_lie(world.scenario, world.receivers.size)
+
+  // No more receivers lie than the scenario names.
   prove truths.count(truth => truth.is_lying) <= world.scenario.liars.size
 
   // No honest receiver is credited with too much, so each sender's own proof applies.
