@@ -69,10 +69,12 @@ These are proved of whole runs, with the real nodes, network and liars (src/simu
 - However many lie, each receiver has applied the start of what the county has committed, in order,
   with nothing altered, skipped, repeated or undone. There's no cryptography: the compiler lets only
   the simulated county make a certificate, and a copy is proved to fit no other entry.
-- An honest node's messages are never altered, and no message arrives under another's name.
-- A run is reported as unsafe exactly if it ends with an entry discarded that no honest receiver has
-  applied. It's reported as complete only if every node that it waits for has applied or discarded
-  the whole stream.
+- The network alters no message and changes no author's name. A sender hears each report just as it
+  arrived.
+- A run ends as unsafe exactly if, at any moment, a sender has discarded an entry that no honest
+  receiver has applied.
+- A run ends as complete only if every sender has discarded the whole stream and every honest
+  receiver has applied it, apart from nodes that no message can reach any more.
 
 These are proved of each node, whatever messages it hears:
 - An entry counts as delivered exactly when more receivers have confirmed it than could be lying,
@@ -94,4 +96,7 @@ These are only tested:
   liars only report false gaps. That every sender and link then really carries an even share.
 - That resends try every link, that each liar tells the lie that it's named for, and when a run
   gives up.
-- Reading the command line, what's printed, the counts and the comparison.
+- That the simulator gives the network each message under its real author's name, and hands it on
+  to the right receiver as it arrived.
+- Reading the command line, what's printed, which exit code goes with each ending, the counts and
+  the comparison.
