@@ -7,15 +7,16 @@
   has to count crashes too. To see it, run
   `tell --entries 1 --liar r1:boast --cut r0-r2@0..20 --cut r0-r3@0..20 --cut r0@20..`.
 - Should senders serve a receiver that can't reach its peers? They discard an entry once a quorum
-  has it, so `tell --cut r0-r3 --cut r1-r3 --cut r2-r3` stalls with r3 having applied nothing, though
-  nobody lies and every sender can reach it. To serve it, they'd have to keep delivered entries.
+  has it, so `tell --cut r0-r3 --cut r1-r3 --cut r2-r3` stalls with r3 having applied nothing,
+  though nobody lies and every sender can reach it. To serve it, they'd have to keep delivered
+  entries.
 - Should the default `--give-up` grow with the clusters? Each resend waits longer the more senders
   there are. So `tell --senders 100 --entries 100`, with s0 to s32 cut off, gives up at tick 5,000
   with nothing delivered, though it would complete at 7,684. A larger default would make a run
   that's really stuck take longer to say so.
 - Does the comparison have to fit wide clusters at high rates? All to all holds every copy that's on
-  its way, so `tell --senders 100 --receivers 100 --rate 1000` takes 2.9 GB, and a run that can't get
-  its memory prints no results. It could keep just the first copy that will reach each receiver.
+  its way, so `tell --senders 100 --receivers 100 --rate 1000` takes 2.9 GB, and a run that can't
+  get its memory prints no results. It could keep just the first copy that will reach each receiver.
 - The spec says that "one may lie", but also speaks of how many "could be lying". Here that number
   is a setting, which is 1 unless it's raised, and is never 0.
 - The spec doesn't say whether each cluster's own consensus is to be simulated. It isn't: the
@@ -38,9 +39,9 @@
 - There have to be more than twice as many receivers as could be lying, and at least one receiver
   that's honest and is never to be cut off for good. Other command lines are refused.
 - A run is complete when every receiver has applied the stream and every sender has discarded it,
-  leaving out liars and nodes that one `--cut` has isolated for good. Until that cut begins, its node
-  is waited for. "Applied everywhere" and the delay leave out the same nodes, in both protocols. A
-  node that's stranded by several cut links is waited for, so that run stalls.
+  leaving out liars and nodes that one `--cut` has isolated for good. Until that cut begins, its
+  node is waited for. "Applied everywhere" and the delay leave out the same nodes, in both
+  protocols. A node that's stranded by several cut links is waited for, so that run stalls.
 - A run stalls after `--give-up` ticks in which no node applied or discarded anything, even if a cut
   would have healed later.
 - A run ends as unsafe at the very report that makes a sender discard an entry too soon. The other
