@@ -1,27 +1,7 @@
 # Notes
 
 ## Open questions
-- The spec doesn't say whether a receiver may crash as well as lie. If a liar and one honest
-  receiver confirm an entry, and that receiver crashes before it has passed the entry on, the entry
-  is gone and the run stalls. The quorum stays as the spec gives it, so to be safe, `--max-liars`
-  has to count crashes too. To see it, run
-  `tell --entries 1 --liar r1:boast --cut r0-r2@0..20 --cut r0-r3@0..20 --cut r0@20..`.
-- Should senders serve a receiver that can't reach its peers? They discard an entry once a quorum
-  has it, so `tell --cut r0-r3 --cut r1-r3 --cut r2-r3` stalls with r3 having applied nothing,
-  though nobody lies and every sender can reach it. To serve it, they'd have to keep delivered
-  entries.
-- Should the default `--give-up` grow with the clusters? Each resend waits longer the more senders
-  there are. So `tell --senders 100 --entries 100`, with s0 to s32 cut off, gives up at tick 5,000
-  with nothing delivered, though it would complete at 7,684. A larger default would make a run
-  that's really stuck take longer to say so.
-- Does the comparison have to fit wide clusters at high rates? All to all holds every copy that's on
-  its way, so `tell --senders 100 --receivers 100 --rate 1000` takes 2.9 GB, and a run that can't
-  get its memory prints no results. It could keep just the first copy that will reach each receiver.
-- The spec says that "one may lie", but also speaks of how many "could be lying". Here that number
-  is a setting, which is 1 unless it's raised, and is never 0.
-- The spec doesn't say whether each cluster's own consensus is to be simulated. It isn't: the
-  simulator commits the county's entries, and hands each to every sender with its certificate.
-- The spec only has receivers lie. So a sender can be cut off, but it never lies.
+None.
 
 ## What must always hold
 1. An entry counts as delivered only when more receivers confirm it than could be lying.
@@ -34,8 +14,22 @@
    some receivers crash, as long as those and the liars together are at most `--max-liars`.
 6. When nothing goes wrong, each entry crosses between the clusters once, and the senders share
    that work evenly.
+7. Within `--max-liars`, false reports alone never make a sender avoid a link: each missed entry was
+   reported overdue by an honest receiver.
+8. A detour never strands an entry. Rule 5 holds even if only avoided links still work, or the
+   senders disagree about them.
+9. When nothing goes wrong, or liars only report false gaps, `--detour` changes no message.
 
 ## Other rules
+- How many receivers could be lying is a setting, which is 1 unless it's raised, and is never 0.
+- A sender can be cut off, but it never lies.
+- Neither cluster's own consensus is simulated. The simulator commits the county's entries, and
+  hands each to every sender with its certificate.
+- The quorum makes no allowance for crashes. If a liar and one honest receiver confirm an entry, and
+  that receiver crashes before it has passed the entry on, the entry is gone and the run stalls.
+- Senders keep no delivered entry, so only its peers can catch a receiver up.
+- The default `--give-up` is the same for clusters of any size.
+- All to all holds every copy that's on its way. A run that can't get that memory prints no results.
 - There have to be more than twice as many receivers as could be lying, and at least one receiver
   that's honest and is never to be cut off for good. Other command lines are refused.
 - A run is complete when every receiver has applied the stream and every sender has discarded it,
@@ -58,3 +52,26 @@
   to 256 entries for each request.
 - Only memory limits the stream and the clusters. With four nodes a side, an entry takes about 600
   bytes at the default rate. A run that can't get its memory exits with 102.
+
+## Rules of `--detour N`
+Each sender follows these alone, for every entry that it puts in flight, whoever's turn it is. There
+are no new messages, and all to all takes no detours. A *link* joins one sender to one receiver, and
+a *lap* is senders × receivers.
+- An entry is *missed* if a quorum ever reported it overdue to that sender, and otherwise arrived.
+  That counts only for the link of the entry's first send, as that sender worked it out.
+- A sender counts entry p, in stream order, just before it puts entry p + 256, or any later one, in
+  flight. Entries that it never put in flight don't count.
+- It *avoids* a link while the last two entries counted for that link were both missed.
+- An entry's attempts keep their order of links, counted from 0. One that's numbered less than a lap
+  is skipped, with no wait, if the sender avoids its link at that moment. Later ones never are.
+- The first attempt that isn't skipped is the entry's first send, in the traffic table and in
+  `--follow`. Those after it are resends, with the usual wait and quorum. So if the senders disagree,
+  an entry may have several first sends, or none.
+- An entry whose number modulo N is less than a lap is a *trial*: its attempt 0 is never skipped. Its
+  resends skip as usual, and it counts like any other entry.
+- N must be more than a lap. Any other N is refused with the least that's allowed.
+- However the run ends, each sender's row ends with its first sends and resends, lost or not. "Links
+  avoided" has each link that's avoided at the end by any sender that the run still waits for. It
+  names each sender whose links are all listed, then each such receiver, then the links that those
+  names don't cover, by sender and then receiver. Each group is in numeric order. Without `--detour`,
+  neither is printed.
