@@ -57,6 +57,19 @@ The nodes do no input or output. src/simulator.stet carries their messages over 
 | `--liar r2:mute` | r2 says nothing. |
 | `--liar r2:erratic` | r2 picks one of those, or the truth, for each message. |
 
+## Limits
+
+- `--max-liars` has to count crashed receivers too. Otherwise the only honest receiver that has a
+  delivered entry may crash before it passes it on, and the run stalls:
+  `tell --entries 1 --liar r1:boast --cut r0-r2@0..20 --cut r0-r3@0..20 --cut r0@20..`.
+- A receiver that can't reach its peers isn't caught up, even if every sender can reach it. So
+  `tell --cut r0-r3 --cut r1-r3 --cut r2-r3` stalls with r3 having applied nothing.
+- Wide clusters may need a larger `--give-up`, as each resend waits longer the more senders there
+  are. With s0 to s32 cut off, `tell --senders 100 --entries 100` gives up at tick 5,000, though it
+  would complete at 6,644.
+- All to all needs much memory when the clusters are wide and the rate is high.
+  `tell --senders 100 --receivers 100 --rate 1000` takes 2.9 GB.
+
 ## What's proved, and what's tested
 
 The proofs hold for any cluster size, stream, seed, loss and cuts. They're about runs that don't
@@ -65,7 +78,7 @@ panic or run out of memory, and they don't show that a run ends. That's only tes
 These are proved of whole runs, with the real nodes, network and liars (src/simulator.stet):
 - If at most `--max-liars` receivers lie, then at every moment an honest receiver has applied all
   that any sender has discarded, whatever the liars report. So the command can't exit with 3. That
-  receiver may since have been cut off, which NOTES.md raises as a question.
+  receiver may since have been cut off, which is the first of the limits above.
 - However many lie, each receiver has applied the start of what the county has committed, in order,
   with nothing altered, skipped, repeated or undone. There's no cryptography: the compiler lets only
   the simulated county make a certificate, and a copy is proved to fit no other entry.
