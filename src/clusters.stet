@@ -15,6 +15,9 @@ pub fn can_outvote(receivers: Size, max_liars: Size) -> Bool { receivers - max_l
 // Any group of receivers this large has an honest one in it.
 pub fn Clusters.quorum(self) -> Int { @max_liars + 1 }
 
+// How many links join a sender to a receiver. The rotation takes this many turns to try them all.
+pub fn Clusters.lap(self) -> i128 { i128(@senders) * @receivers }
+
 pub type Node = sender(Size) | receiver(Size)
 
 pub Node is Shown {
