@@ -24,8 +24,8 @@ fn Detours.skips(self, position: Position, attempt: Size) -> Bool {
 }
 
 // Returns the first attempt, from this one on, that isn't skipped.
-pub fn Detours.next_attempt(self, position: Position, from: Size) -> Size {
+pub fn next_attempt(detours: Detours?, position: Position, from: Size) -> Size {
   var attempt = from
-  while @skips(position, attempt) { attempt += 1 }
+  while detours is some(rules) and rules.skips(position, attempt) { attempt += 1 }
   attempt
 }

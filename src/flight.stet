@@ -1,18 +1,33 @@
 // Decides when an entry that's on its way has been lost.
 import ./clusters { Clusters }
 import ./county { Position }
+import ./detour { Detours, next_attempt }
+import ./experience { Outcome }
+import ./rotation
 import ./timing { Tick, patience }
 
 pub type Flight {
   pub readonly position: Position,
+  // The attempt that was the entry's first send. Any before it were skipped.
+  pub readonly first_attempt: Size,
   pub readonly attempt: Size,
   pub readonly began: Tick,
   // The receivers that still lacked the entry after this attempt should have reached them.
   pub readonly complainers: Set<Size>,
 }
+  claim @first_attempt <= @attempt
 
-pub fn Flight.new(position: Position, now: Tick) -> Flight {
-  Flight { position, attempt: 0, began: now, complainers: Set() }
+pub fn Flight.new(detours: Detours?, position: Position, now: Tick) -> Flight {
+  attempt = next_attempt(detours, position, 0)
+  Flight { position, first_attempt: attempt, attempt, began: now, complainers: Set() }
+}
+
+// True if a quorum has ever reported the entry overdue.
+pub fn Flight.is_missed(self) -> Bool { @attempt > @first_attempt }
+
+pub fn Flight.outcome(self, clusters: Clusters) -> Outcome {
+  link = rotation.route(clusters, @position, @first_attempt)
+  Outcome { position: @position, link, is_missed: @is_missed() }
 }
 
 pub spec fn Flight.is_overdue(self, clusters: Clusters, now: Tick) -> Bool {
@@ -30,12 +45,17 @@ pub spec fn Flight.follows_complaint(
   self,
   before: Flight,
   clusters: Clusters,
+  detours: Detours?,
   receiver: Size,
   now: Tick,
 ) -> Bool {
   if not before.is_overdue(clusters, now) { return identical(self, before) }
+  if @first_attempt != before.first_attempt { return false }
   if before.is_lost(clusters, receiver, now) {
-    return @attempt == before.attempt + 1 and @began == now and @complainers.is_empty()
+    return Size.of(before.attempt + 1) is some(next)
+      and @attempt == next_attempt(detours, @position, next)
+      and @began == now
+      and @complainers.is_empty()
   }
 
   @attempt == before.attempt and @began == before.began and every other: Size {
@@ -68,11 +88,18 @@ pub proof fn an_honest_receiver_complained(
 }
 
 // Notes that a receiver lacks the entry. Returns true if that begins the next attempt.
-pub fn Flight.complain(edit self, clusters: Clusters, receiver: Size, now: Tick) -> Bool {
+pub fn Flight.complain(
+  edit self,
+  clusters: Clusters,
+  detours: Detours?,
+  receiver: Size,
+  now: Tick,
+) -> Bool {
   claim result == (old self).is_lost(clusters, receiver, now)
-  claim @attempt == old @attempt + Int(result) and @position == old @position
+  claim (@attempt > old @attempt) == result and @position == old @position
+  claim if detours is none { @attempt == old @attempt + Int(result) }
   claim if result { @complainers.is_empty() and @began == now }
-  claim @follows_complaint(old self, clusters, receiver, now)
+  claim @follows_complaint(old self, clusters, detours, receiver, now)
 
   // No receiver can bring about a resend by itself, or complain in another's name.
   claim if result {
@@ -86,7 +113,7 @@ pub fn Flight.complain(edit self, clusters: Clusters, receiver: Size, now: Tick)
   @complainers.add(receiver)
   if @complainers.size < clusters.quorum() { return false }
 
-  @attempt += 1
+  @attempt = next_attempt(detours, @position, @attempt + 1)
   @began = now
   @complainers.clear()
   true

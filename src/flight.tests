@@ -4,18 +4,24 @@ import ./samples { four_by_four }
 expect patience(four_by_four) == 21
 
 test "one receiver's complaints never begin an attempt" {
-  var flight = Flight.new(0, 0)
-  for now in 0..200 { expect not flight.complain(four_by_four, 3, now) }
+  var flight = Flight.new(none, 0, 0)
+  for now in 0..200 { expect not flight.complain(four_by_four, none, 3, now) }
 }
 
 test "complaints count only once the entry is overdue, and only for one attempt" {
-  var flight = Flight.new(0, 100)
-  for receiver in 0..4 { expect not flight.complain(four_by_four, receiver, 121) }
-  expect not flight.complain(four_by_four, 0, 122)
-  expect flight.complain(four_by_four, 1, 122)
+  var flight = Flight.new(none, 0, 100)
+  for receiver in 0..4 {
+    expect not flight.complain(four_by_four, none, receiver, 121)
+  }
 
-  for receiver in 0..4 { expect not flight.complain(four_by_four, receiver, 143) }
-  expect not flight.complain(four_by_four, 2, 144)
-  expect flight.complain(four_by_four, 1, 144)
+  expect not flight.complain(four_by_four, none, 0, 122)
+  expect flight.complain(four_by_four, none, 1, 122)
+
+  for receiver in 0..4 {
+    expect not flight.complain(four_by_four, none, receiver, 143)
+  }
+
+  expect not flight.complain(four_by_four, none, 2, 144)
+  expect flight.complain(four_by_four, none, 1, 144)
   expect flight.attempt == 2
 }

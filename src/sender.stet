@@ -3,6 +3,7 @@
 import ./backlog { Backlog }
 import ./clusters { Clusters }
 import ./county { Entry, Position }
+import ./detour { Detours, TrialPeriod, next_attempt }
 import ./flight { Flight }
 import ./message { Outgoing, Purpose }
 import ./report { Report, window }
@@ -14,6 +15,8 @@ pub type Sender {
   pub readonly id: Size,
   pub readonly backlog: Backlog,
   flights: List<Flight> = [],
+  // This is none for a sender that doesn't learn.
+  pub readonly detours: Detours?,
 }
   claim @backlog.tally.clusters == @clusters
   claim every method { @id == old @id and @clusters == old @clusters }
@@ -36,18 +39,19 @@ pub type Sender {
       if (old @flights).get(at) is some(before) {
         identical(flight, before)
       } else {
-        flight.attempt == 0 and flight.complainers.is_empty()
+        not flight.is_missed() and flight.complainers.is_empty()
       }
     }
   }
 
-pub fn Sender.new(clusters: Clusters, id: Size) -> Sender {
+pub fn Sender.new(clusters: Clusters, id: Size, trial_period: TrialPeriod? = none) -> Sender {
   require id < clusters.senders
   claim result.id == id and result.backlog.tally.clusters == clusters
   claim result.backlog.committed() == 0
   claim result.backlog.tally.confirmed.all(progress => progress == 0)
 
-  Sender { clusters, id, backlog: Backlog.new(clusters) }
+  detours = trial_period.map(period => Detours.new(clusters, period))
+  Sender { clusters, id, backlog: Backlog.new(clusters), detours }
 }
 
 spec fn Sender.flight_at(self, position: Position) -> Flight? {
@@ -78,16 +82,22 @@ pub fn Sender.tick(edit self, now: Tick) -> List<Outgoing> {
   // is.
   claim @launched() == min(@backlog.committed(), @backlog.discarded + window)
   claim every flight in @flights[old @flights.size..] { flight.began == now }
-  claim result == range_list(old @launched(), @launched())
-    .flat_map(position => (old self).duty(Position(position), 0))
+  claim result == @flights[old @flights.size..].flat_map(
+    flight => (old self).duty(flight.position, flight.attempt, :first)
+  )
+  claim if @detours is none {
+    every flight in @flights[old @flights.size..] { flight.attempt == 0 }
+  }
 
   var outgoing = List<Outgoing>()
   end = min(@backlog.committed(), @backlog.discarded + window)
   for position in @launched()..end {
-    invariant outgoing == range_list(old @launched(), position)
-      .flat_map(earlier => (old self).duty(Position(earlier), 0))
+    invariant outgoing == @flights[old @flights.size..].flat_map(
+      earlier => (old self).duty(earlier.position, earlier.attempt, :first)
+    )
 
-    flight = Flight.new(position, now)
+    if edit @detours is some(detours) { detours.experience.count_before(position) }
+    flight = Flight.new(@detours, position, now)
     if @own_turn(flight) is some(send) { outgoing.push(send) }
     @flights.push(flight)
   }
@@ -116,7 +126,7 @@ pub fn Sender.hear(edit self, receiver: Size, report: Report, now: Tick) -> List
   claim every flight in @flights {
     (old self).flight_at(flight.position) is some(before)
       and if report.lacks(flight.position) {
-        flight.follows_complaint(before, @clusters, receiver, now)
+        flight.follows_complaint(before, @clusters, old @detours, receiver, now)
       } else {
         identical(flight, before)
       }
@@ -142,7 +152,12 @@ pub fn Sender.hear(edit self, receiver: Size, report: Report, now: Tick) -> List
   @backlog.confirm(receiver, report.progress)
 
   // A sender that lags behind its cluster may discard entries that it never launched.
-  @flights.remove_range(0, min(@backlog.discarded - first_kept, @flights.size))
+  landed = min(@backlog.discarded - first_kept, @flights.size)
+  if edit @detours is some(detours) {
+    for flight in @flights[..landed] { detours.experience.note(flight.outcome(@clusters)) }
+  }
+
+  @flights.remove_range(0, landed)
 
   spec remaining = @flights
   var outgoing = List<Outgoing>()
@@ -151,7 +166,7 @@ pub fn Sender.hear(edit self, receiver: Size, report: Report, now: Tick) -> List
     invariant every later in at..@flights.size { identical(@flights[later], remaining[later]) }
 
     if not report.lacks(@flights[at].position) { continue }
-    is_lost = @flights[at].complain(@clusters, receiver, now)
+    is_lost = @flights[at].complain(@clusters, @detours, receiver, now)
     if is_lost and @own_turn(@flights[at]) is some(resend) { outgoing.push(resend) }
   }
 
@@ -167,19 +182,18 @@ spec fn Sender.resend(
 ) -> [Outgoing] {
   is_lost = report.lacks(flight.position) and flight.is_lost(@clusters, receiver, now)
   if is_lost and Size.of(flight.attempt + 1) is some(next) {
-    @duty(flight.position, next)
+    @duty(flight.position, next_attempt(@detours, flight.position, next), :resend)
   } else {
     []
   }
 }
 
 // What this sender has to send for an attempt: one copy if it's its turn, and otherwise nothing.
-spec fn Sender.duty(self, position: Position, attempt: Size) -> [Outgoing] {
+spec fn Sender.duty(self, position: Position, attempt: Size, purpose: Purpose) -> [Outgoing] {
   route = rotation.route(@clusters, position, attempt)
   if route.sender != @id { return [] }
 
   entry = @backlog.get(position) else return []
-  purpose: Purpose = if attempt == 0 { :first } else { :resend }
   [Outgoing { to: :receiver(route.receiver), message: :entry(entry, purpose) }]
 }
 
@@ -189,6 +203,6 @@ fn Sender.own_turn(self, flight: Flight) -> Outgoing? {
   if route.sender != @id { return none }
 
   entry = @backlog.get(flight.position) else panic("a flight ends when its entry is discarded")
-  purpose: Purpose = if flight.attempt == 0 { :first } else { :resend }
+  purpose: Purpose = if flight.is_missed() { :resend } else { :first }
   Outgoing { to: :receiver(route.receiver), message: :entry(entry, purpose) }
 }
