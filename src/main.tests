@@ -71,6 +71,10 @@ table Mistake      | arguments: Str                              | message: Str 
   unknown_liar     | "--liar r4:mute"                            | "there is no node r4"
   unknown_entry    | "--follow 1000"                             | "there is no entry 1000"
   repeated_liar    | "--liar r0:mute --liar r0:deny"             | "names r0 more than once"
+  short_detour     | "--senders 3 --receivers 5 --detour 15"     | "--detour must be at least 16 "
+  zero_detour      | "--detour 0"                                | "--detour must be at least 17 "
+  negative_detour  | "--detour -3"                               | "--detour must be at least 17 "
+  vast_lap         | "--senders 4294967296 --receivers 4294967296 --detour 9" | "at least 18446744073709551617 "
   nobody_left      | "--cut r0 --cut r1 --cut r2 --liar r3:mute" | "every receiver is a liar or"
 }
 
@@ -143,5 +147,11 @@ test "an early discard is unsafe, though the entry was to be applied in that tic
     expect outcome.stdout.contains("(due at 5)\ntick 5: s3 has a quorum, and discards it\n")
     expect outcome.exit_code == 3
     expect outcome.stdout.contains("was discarded before any honest receiver applied it.")
+  })
+}
+
+test "the help gives an example of a detour" with scenarios {
+  with_tool(() => {
+    expect run_command("--help").stdout.contains("as in --detour 2000")
   })
 }

@@ -2,6 +2,7 @@
 import cli
 import ./clusters { Clusters, Node, Positive, can_outvote }
 import ./cut { Cut }
+import ./detour { TrialPeriod }
 import ./liar { Liar }
 import ./network { Percent }
 import ./scenario { Scenario }
@@ -18,9 +19,11 @@ pub data Options {
   // break a link (s0-r1) or isolate a node (s0), for good or for some ticks (s0@10..50)
   cuts: List<Cut>,
   liars: List<Liar>,  // make a receiver boast, deny, forge, be mute or be erratic, as in r2:boast
-  seed: Int = 1,  // the same seed gives the same run
+  // avoid links that keep losing entries, and try them again every N entries, as in --detour 2000
+  detour: Int?,
+  seed: Int = 1,             // the same seed gives the same run
   give_up: Positive = 5000,  // stop after this many ticks without progress
-  follow: Size?,  // tell what happens to this entry, counting from 0
+  follow: Size?,             // tell what happens to this entry, counting from 0
 }
 
 pub Options is cli.Cli {
@@ -38,6 +41,7 @@ pub fn Options.scenario(self) -> Scenario {
       and (result.clusters.max_liars, result.liars) == (@max_liars, @liars)
       and (result.entries, result.rate, result.seed) == (@entries, @rate, @seed)
       and (result.loss, result.cuts, result.give_up) == (@loss, @cuts, @give_up)
+      and result.trial_period == @detour
   }
 
   Options { senders, receivers, max_liars, entries, rate, loss, cuts, liars, seed, give_up, .. } =
@@ -63,13 +67,24 @@ pub fn Options.scenario(self) -> Scenario {
     }
   }
 
-  scenario = Scenario { clusters, entries, rate, seed, loss, cuts, liars, give_up }
+  trial_period = @detour.map(period => check_trial_period(clusters, period))
+  scenario = Scenario { clusters, entries, rate, seed, loss, cuts, liars, give_up, trial_period }
   check_has_witness(scenario)
   scenario
 }
 
 fn check_member(clusters: Clusters, node: Node) {
   if not clusters.has(node) { fail invalid("there is no node {node}") }
+}
+
+// With a shorter period, every entry would be a trial.
+fn check_trial_period(clusters: Clusters, period: Int) -> TrialPeriod {
+  least = clusters.lap() + 1
+  if period < least {
+    fail invalid("--detour must be at least {least} for these clusters")
+  }
+
+  period
 }
 
 // With no receiver to wait for, a run would look complete though nobody had applied anything.

@@ -4,6 +4,7 @@ import ./address
 import ./clusters { Clusters, Node, Positive }
 import ./county { County, Entry, Position }
 import ./cut { Cut }
+import ./detour { TrialPeriod }
 import ./liar { Liar, Lie }
 import ./network { Network, Percent }
 import ./timing { Tick }
@@ -20,6 +21,8 @@ pub data Scenario {
   liars: List<Liar> = [],
   // How many ticks without progress end the run.
   give_up: Positive,
+  // The senders take detours only if this is given.
+  trial_period: TrialPeriod? = none,
 }
 
 // Each has its own random numbers, so that adding a fault doesn't change the county's stream.

@@ -160,7 +160,10 @@ pub fn Simulator.new(scenario: Scenario, follow: Position? = none) -> Simulator 
     scenario,
     stream: scenario.stream(),
     network: scenario.network(),
-    senders: List.filled_by(clusters.senders, id => Sender.new(clusters, id)),
+    senders: List.filled_by(
+      clusters.senders,
+      id => Sender.new(clusters, id, scenario.trial_period),
+    ),
     receivers: List.filled_by(clusters.receivers, id => Receiver.new(clusters, id)),
     story: Story.new(follow),
     liars_rng: scenario.rng(:lies),

@@ -81,6 +81,14 @@ test "the others take over from a sender that's cut off" {
   expect world.senders[0].backlog.discarded == 0
 }
 
+test "senders that learn stop waiting for one that's cut off" {
+  set_time_limit(120s)
+  (rate, mean_delay) = each((4, "8.3"), (12, "11.4"))
+  world = completed(Scenario { ..calm(20_000), rate, cuts: cuts("s0"), trial_period: 2000 })
+  expect world.sent(:resend) == 104
+  expect (F64(world.coverage.total_delay) / 20_000.0).to_fixed(1) == mean_delay
+}
+
 test "the last entry is resent, though nothing follows to show the gap" {
   expect completed(Scenario { ..calm(1), cuts: cuts("s0-r0") }).sent(:resend) == 1
 }
