@@ -155,3 +155,20 @@ test "the help gives an example of a detour" with scenarios {
     expect run_command("--help").stdout.contains("as in --detour 2000")
   })
 }
+
+test "an unsafe run reports its detours too" with scenarios {
+  with_tool(() => {
+    outcome = run_command("--entries 8 --liar r0:boast --liar r1:boast --detour 17")
+    expect outcome.exit_code == 3
+    expect outcome.stdout.contains(" of 8\nLinks avoided: none\n\ns0  ")
+    expect outcome.stdout.contains(", sent 2\ns1  ")
+  })
+}
+
+test "what a sender learned is left out once it's cut off for good" with scenarios {
+  with_tool(() => {
+    arguments = "--senders 2 --cut s0-r0 --detour 2000 --cut s1@200.. --cut s0@200.."
+    expect run_command("{arguments} --give-up 50").stdout.contains("\nLinks avoided: none\n")
+    expect run_command("{arguments}9000 --give-up 50").stdout.contains("\nLinks avoided: s0-r0\n")
+  })
+}

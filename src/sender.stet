@@ -17,6 +17,8 @@ pub type Sender {
   flights: List<Flight> = [],
   // This is none for a sender that doesn't learn.
   pub readonly detours: Detours?,
+  // How many first sends and resends it has made.
+  pub readonly copies_sent: Size = 0,
 }
   claim @backlog.tally.clusters == @clusters
   claim every method { @id == old @id and @clusters == old @clusters }
@@ -102,6 +104,7 @@ pub fn Sender.tick(edit self, now: Tick) -> List<Outgoing> {
     @flights.push(flight)
   }
 
+  @copies_sent += outgoing.size
   outgoing
 }
 
@@ -170,6 +173,7 @@ pub fn Sender.hear(edit self, receiver: Size, report: Report, now: Tick) -> List
     if is_lost and @own_turn(@flights[at]) is some(resend) { outgoing.push(resend) }
   }
 
+  @copies_sent += outgoing.size
   outgoing
 }
 

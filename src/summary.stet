@@ -1,8 +1,9 @@
 // Describes a finished run.
 import unicode
 import ./all_to_all { Baseline }
-import ./clusters { Node }
+import ./clusters { Clusters, Node }
 import ./coverage { Coverage }
+import ./rotation { Route }
 import ./simulator { Ending, Simulator }
 import ./timing { Distance }
 import ./traffic { Count, Kind, Traffic }
@@ -30,7 +31,52 @@ fn verdict(world: Simulator, ending: Ending) -> Text {
 
   delivered = "{world.delivered().with_commas()} of {world.scenario.entries.with_commas()}"
   quorum = world.scenario.clusters.quorum()
-  "{headline}\nEntries delivered (confirmed by at least {quorum} receivers): {delivered}\n"
+  var text =
+    "{headline}\nEntries delivered (confirmed by at least {quorum} receivers): {delivered}\n"
+  if world.scenario.trial_period is not none {
+    text += "Links avoided: {name_links(world.scenario.clusters, avoided_links(world))}\n"
+  }
+
+  text
+}
+
+fn avoided_links(world: Simulator) -> Set<Route> {
+  var links = Set<Route>()
+  for id, sender in world.senders {
+    if sender.detours is some(detours) and world.scenario.waits_for(:sender(id), world.now) {
+      links.extend(detours.experience.avoided())
+    }
+  }
+
+  links
+}
+
+// A node's name stands for all of its links.
+fn name_links(clusters: Clusters, links: Set<Route>) -> Text {
+  if links.is_empty() { return "none" }
+
+  var by_sender = List.filled(clusters.senders, 0), by_receiver = List.filled(clusters.receivers, 0)
+  for link in links {
+    by_sender[link.sender] += 1
+    by_receiver[link.receiver] += 1
+  }
+
+  var names = List<Text>()
+  for id, count in by_sender {
+    if count == clusters.receivers { names.push("{Node.sender(id)}") }
+  }
+
+  for id, count in by_receiver {
+    if count == clusters.senders { names.push("{Node.receiver(id)}") }
+  }
+
+  for Route { sender, receiver } in links.keys().sorted_by(link => (link.sender, link.receiver)) {
+    if by_sender[sender] < clusters.receivers and by_receiver[receiver] < clusters.senders {
+      names.push("{Node.sender(sender)}-{Node.receiver(receiver)}")
+    }
+  }
+
+  names.join(", ")
 }
 
 fn ticks(count: Size) -> Text {
@@ -42,7 +88,8 @@ fn node_table(world: Simulator) -> Text {
   for id, sender in world.senders {
     discarded = sender.backlog.discarded
     kept = sender.backlog.committed() - discarded
-    state = "discarded {discarded.with_commas()}, keeps {kept.with_commas()}"
+    var state = "discarded {discarded.with_commas()}, keeps {kept.with_commas()}"
+    if sender.detours is not none { state += ", sent {sender.copies_sent.with_commas()}" }
     rows.push([label(world, :sender(id)), state])
   }
 
