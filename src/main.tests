@@ -172,3 +172,321 @@ test "what a sender learned is left out once it's cut off for good" with scenari
     expect run_command("{arguments}9000 --give-up 50").stdout.contains("\nLinks avoided: s0-r0\n")
   })
 }
+
+test "senders learn to go around one that's cut off" with scenarios {
+  arguments = "--entries 2000 --cut s0 --detour 1000"
+  expected = """
+    Complete after 513 ticks.
+    Entries delivered (confirmed by at least 2 receivers): 2,000 of 2,000
+    Links avoided: s0
+
+    s0 (cut off)  discarded 0, keeps 2,000, sent 64
+    s1            discarded 2,000, keeps 0, sent 1,000
+    s2            discarded 2,000, keeps 0, sent 500
+    s3            discarded 2,000, keeps 0, sent 500
+    r0            applied 2,000, has 494 on the register
+    r1            applied 2,000, has 494 on the register
+    r2            applied 2,000, has 494 on the register
+    r3            applied 2,000, has 494 on the register
+
+    Traffic               messages  lost      bytes
+    between clusters         4,116   577    709,536
+      first sends            1,992    64    605,568
+      resends                   72     0     21,888
+      reports to senders     2,052   513     82,080
+    among receivers          6,516     0  1,844,640
+      shares                 6,000     0  1,824,000
+      repairs                    0     0          0
+      reports to peers         516     0     20,640
+
+    Compared                      this protocol  all to all
+    entries applied everywhere            2,000       2,000
+    copies between clusters               2,064      32,000
+    messages between clusters             4,116      32,000
+    bytes between clusters              709,536   9,728,000
+    bytes among receivers             1,844,640           0
+    delay in ticks, mean / worst      11.7 / 33     4.9 / 6
+
+    """
+  with_tool(() => {
+    expect run_command(arguments) == CommandResult { stdout: expected }
+  })
+}
+
+test "the first attempt that isn't skipped is followed as the first send" with scenarios {
+  arguments = "--entries 273 --cut s0-r0 --detour 1000 --follow 272"
+  expected = """
+    tick 68: the county commits entry 272: resident 75 moves to 23 Brook Lane
+    tick 68: s1 sends it to r1 (due at 74)
+    tick 74: r1 shares it with r2 (due at 76)
+    tick 74: r1 shares it with r3 (due at 75)
+    tick 74: r1 shares it with r0 (due at 76)
+    tick 92: r1 applies it
+    tick 93: r0 applies it
+    tick 94: r2 applies it
+    tick 94: r3 applies it
+    tick 97: s2 has a quorum, and discards it
+    tick 97: s1 has a quorum, and discards it
+    tick 99: s0 has a quorum, and discards it
+    tick 99: s3 has a quorum, and discards it
+
+    Complete after 100 ticks.
+    Entries delivered (confirmed by at least 2 receivers): 273 of 273
+    Links avoided: s0-r0
+
+    s0  discarded 273, keeps 0, sent 68
+    s1  discarded 273, keeps 0, sent 86
+    s2  discarded 273, keeps 0, sent 68
+    s3  discarded 273, keeps 0, sent 68
+    r0  applied 273, has 220 on the register
+    r1  applied 273, has 220 on the register
+    r2  applied 273, has 220 on the register
+    r3  applied 273, has 220 on the register
+
+    Traffic               messages  lost    bytes
+    between clusters           690    42  104,160
+      first sends              273    17   82,992
+      resends                   17     0    5,168
+      reports to senders       400    25   16,000
+    among receivers            919     0  252,976
+      shares                   819     0  248,976
+      repairs                    0     0        0
+      reports to peers         100     0    4,000
+
+    Compared                      this protocol  all to all
+    entries applied everywhere              273         273
+    copies between clusters                 290       4,368
+    messages between clusters               690       4,368
+    bytes between clusters              104,160   1,327,872
+    bytes among receivers               252,976           0
+    delay in ticks, mean / worst      28.6 / 33     4.6 / 6
+
+    """
+  with_tool(() => {
+    expect run_command(arguments) == CommandResult { stdout: expected }
+  })
+}
+
+test "a trial goes by an avoided link, and its resend skips one" with scenarios {
+  arguments = "--entries 1000 --cut s0 --liar r2:boast --cut s3-r1 --detour 500 --follow 500"
+  expected = """
+    tick 125: the county commits entry 500: resident 272 moves to 143 Alder Way
+    tick 147: s2 resends it to r3 (due at 151)
+    tick 151: r3 applies it
+    tick 151: r3 shares it with r0 (due at 153)
+    tick 151: r3 shares it with r1 (due at 152)
+    tick 151: r3 shares it with r2 (due at 152)
+    tick 152: r1 applies it
+    tick 152: r2 applies it
+    tick 153: r0 applies it
+    tick 155: s2 has a quorum, and discards it
+    tick 155: s1 has a quorum, and discards it
+    tick 158: s3 has a quorum, and discards it
+
+    Complete after 263 ticks.
+    Entries delivered (confirmed by at least 2 receivers): 1,000 of 1,000
+    Links avoided: s0, r2, s3-r1
+
+    s0 (cut off)      discarded 0, keeps 1,000, sent 64
+    s1                discarded 1,000, keeps 0, sent 528
+    s2                discarded 1,000, keeps 0, sent 333
+    s3                discarded 1,000, keeps 0, sent 225
+    r0                applied 1,000, has 443 on the register
+    r1                applied 1,000, has 443 on the register
+    r2 (liar: boast)  applied 1,000, has 443 on the register
+    r3                applied 1,000, has 443 on the register
+
+    Traffic               messages  lost    bytes
+    between clusters         2,202   411  391,680
+      first sends              992    82  301,568
+      resends                  158     0   48,032
+      reports to senders     1,052   329   42,080
+    among receivers          3,270     0  924,384
+      shares                 3,006     0  913,824
+      repairs                    0     0        0
+      reports to peers         264     0   10,560
+
+    Compared                      this protocol  all to all
+    entries applied everywhere            1,000       1,000
+    copies between clusters               1,150      16,000
+    messages between clusters             2,202      16,000
+    bytes between clusters              391,680   4,864,000
+    bytes among receivers               924,384           0
+    delay in ticks, mean / worst      21.7 / 57     5.0 / 6
+
+    """
+  with_tool(() => {
+    expect run_command(arguments) == CommandResult { stdout: expected }
+  })
+}
+
+test "trials show that a link has healed" with scenarios {
+  arguments = "--entries 2000 --cut r1@0..100 --detour 1000"
+  expected = """
+    Complete after 513 ticks.
+    Entries delivered (confirmed by at least 2 receivers): 2,000 of 2,000
+    Links avoided: none
+
+    s0  discarded 2,000, keeps 0, sent 516
+    s1  discarded 2,000, keeps 0, sent 517
+    s2  discarded 2,000, keeps 0, sent 518
+    s3  discarded 2,000, keeps 0, sent 517
+    r0  applied 2,000, has 494 on the register
+    r1  applied 2,000, has 494 on the register
+    r2  applied 2,000, has 494 on the register
+    r3  applied 2,000, has 494 on the register
+
+    Traffic               messages  lost      bytes
+    between clusters         4,120   168    710,752
+      first sends            2,000    68    608,000
+      resends                   68     0     20,672
+      reports to senders     2,052   100     82,080
+    among receivers          6,897   431  1,960,464
+      shares                 6,000   381  1,824,000
+      repairs                  381     0    115,824
+      reports to peers         516    50     20,640
+
+    Compared                      this protocol  all to all
+    entries applied everywhere            2,000           0
+    copies between clusters               2,068      32,000
+    messages between clusters             4,120      32,000
+    bytes between clusters              710,752   9,728,000
+    bytes among receivers             1,960,464           0
+    delay in ticks, mean / worst     17.0 / 103           -
+
+    """
+  with_tool(() => {
+    expect run_command(arguments) == CommandResult { stdout: expected }
+  })
+}
+
+test "entries arrive though only avoided links still work" with scenarios {
+  arguments = "--senders 1 --entries 900 --cut s0-r0@0..200 --cut s0-r1@0..200"
+    + " --cut s0-r2@200.. --cut s0-r3@200.. --detour 5000 --follow 800"
+  expected = """
+    tick 200: the county commits entry 800: resident 247 moves to 15 Brook Lane
+    tick 200: s0 sends it to r2 (lost)
+    tick 219: s0 resends it to r3 (lost)
+    tick 239: s0 resends it to r0 (due at 244)
+    tick 244: r0 applies it
+    tick 244: r0 shares it with r1 (due at 246)
+    tick 244: r0 shares it with r2 (due at 245)
+    tick 244: r0 shares it with r3 (due at 245)
+    tick 245: r2 applies it
+    tick 245: r3 applies it
+    tick 246: r1 applies it
+    tick 251: s0 has a quorum, and discards it
+
+    Complete after 314 ticks.
+    Entries delivered (confirmed by at least 2 receivers): 900 of 900
+    Links avoided: r0, r1
+
+    s0  discarded 900, keeps 0, sent 1,353
+    r0  applied 900, has 440 on the register
+    r1  applied 900, has 440 on the register
+    r2  applied 900, has 440 on the register
+    r3  applied 900, has 440 on the register
+
+    Traffic               messages   lost    bytes
+    between clusters         2,609  1,081  461,552
+      first sends              900    231  273,600
+      resends                  453    222  137,712
+      reports to senders     1,256    628   50,240
+    among receivers          3,016      0  833,440
+      shares                 2,700      0  820,800
+      repairs                    0      0        0
+      reports to peers         316      0   12,640
+
+    Compared                      this protocol  all to all
+    entries applied everywhere              900           0
+    copies between clusters               1,353       3,600
+    messages between clusters             2,609       3,600
+    bytes between clusters              461,552   1,094,400
+    bytes among receivers               833,440           0
+    delay in ticks, mean / worst      27.5 / 89           -
+
+    """
+  with_tool(() => {
+    expect run_command(arguments) == CommandResult { stdout: expected }
+  })
+}
+
+test "false gaps cause no detour, even with the shortest period" with scenarios {
+  arguments = "--entries 600 --liar r3:deny --detour 17"
+  expected = """
+    Complete after 164 ticks.
+    Entries delivered (confirmed by at least 2 receivers): 600 of 600
+    Links avoided: none
+
+    s0               discarded 600, keeps 0, sent 150
+    s1               discarded 600, keeps 0, sent 150
+    s2               discarded 600, keeps 0, sent 150
+    s3               discarded 600, keeps 0, sent 150
+    r0               applied 600, has 371 on the register
+    r1               applied 600, has 371 on the register
+    r2               applied 600, has 371 on the register
+    r3 (liar: deny)  applied 600, has 371 on the register
+
+    Traffic               messages  lost      bytes
+    between clusters         1,256     0    208,640
+      first sends              600     0    182,400
+      resends                    0     0          0
+      reports to senders       656     0     26,240
+    among receivers          6,027     0  1,788,912
+      shares                 1,800     0    547,200
+      repairs                4,063     0  1,235,152
+      reports to peers         164     0      6,560
+
+    Compared                      this protocol  all to all
+    entries applied everywhere              600         600
+    copies between clusters                 600       9,600
+    messages between clusters             1,256       9,600
+    bytes between clusters              208,640   2,918,400
+    bytes among receivers             1,788,912           0
+    delay in ticks, mean / worst        7.4 / 8     4.3 / 6
+
+    """
+  with_tool(() => {
+    expect run_command(arguments) == CommandResult { stdout: expected }
+  })
+}
+
+test "a stalled run reports its detours too" with scenarios {
+  arguments = "--entries 1500 --cut s0 --cut r3@100..9000 --detour 1000 --give-up 200"
+  expected = """
+    Gave up after 588 ticks, with no progress for 200 ticks.
+    Entries delivered (confirmed by at least 2 receivers): 1,500 of 1,500
+    Links avoided: s0, r3
+
+    s0 (cut off)  discarded 0, keeps 1,500, sent 64
+    s1            discarded 1,500, keeps 0, sent 714
+    s2            discarded 1,500, keeps 0, sent 463
+    s3            discarded 1,500, keeps 0, sent 393
+    r0            applied 1,500, has 483 on the register
+    r1            applied 1,500, has 483 on the register
+    r2            applied 1,500, has 483 on the register
+    r3            applied 380, has 281 on the register
+
+    Traffic               messages   lost      bytes
+    between clusters         3,986  1,084    590,816
+      first sends            1,492    130    453,568
+      resends                  142      0     43,168
+      reports to senders     2,352    954     94,080
+    among receivers          5,100  1,374  1,395,168
+      shares                 4,512  1,130  1,371,648
+      repairs                    0      0          0
+      reports to peers         588    244     23,520
+
+    Compared                      this protocol  all to all
+    entries applied everywhere              380         400
+    copies between clusters               1,634      24,000
+    messages between clusters             3,986      24,000
+    bytes between clusters              590,816   7,296,000
+    bytes among receivers             1,395,168           0
+    delay in ticks, mean / worst      26.4 / 33     4.9 / 6
+
+    """
+  with_tool(() => {
+    expect run_command(arguments) == CommandResult { exit_code: 1, stdout: expected }
+  })
+}
