@@ -1,8 +1,10 @@
 import ./clusters { Clusters }
 import ./cut { Cut }
+import ./detour { TrialPeriod }
 import ./liar { Liar, Lie }
 import ./network { Percent }
 import ./report { window }
+import ./rotation { Route }
 import ./samples { calm, cuts }
 import ./traffic { Kind }
 
@@ -180,6 +182,7 @@ test "two liars lose an entry, unless the clusters allow for two" {
 
 type Few = Int where 0 <= it <= 3
 type Dozens = Int where 0 <= it <= 40
+type Thousands = Int where 0 <= it <= 2000
 data Outage { node: Node, other: Node?, from: Dozens, ticks: Dozens }
 
 // Maps any node to one that the clusters have.
@@ -229,23 +232,52 @@ test "the stream survives any mix of liars, crashed senders, outages and loss" (
 // A run with sound links, in which any liars only report false gaps.
 data Lull { seed: Int, rate: Dozens, spare_senders: Dozens, spare_liars: Few, has_deniers: Bool }
 
+fn Lull.scenario(self) -> Scenario {
+  max_liars = 1 + @spare_liars
+  clusters = Clusters { senders: 1 + @spare_senders, receivers: 2 * max_liars + 1, max_liars }
+  deniers = if @has_deniers { max_liars } else { 0 }
+  liars = List.filled_by(deniers, receiver => Liar { receiver, lie: :deny })
+  Scenario { ..calm(2 * window), clusters, liars, seed: @seed, rate: 1 + @rate }
+}
+
 test "nothing is resent while the links are sound, at any width and despite false gaps" (
   lull: Lull,
 ) {
   set_time_limit(120s)
-  max_liars = 1 + lull.spare_liars
-  clusters = Clusters { senders: 1 + lull.spare_senders, receivers: 2 * max_liars + 1, max_liars }
-  deniers = if lull.has_deniers { max_liars } else { 0 }
-  liars = List.filled_by(deniers, receiver => Liar { receiver, lie: :deny })
-  world = completed(Scenario {
-    ..calm(2 * window),
-    clusters,
-    liars,
-    seed: lull.seed,
-    rate: 1 + lull.rate,
-  })
-
+  world = completed(lull.scenario())
   expect world.sent(:first) == 2 * window and world.sent(:resend) == 0
+}
+
+// The shortest period that the clusters allow, lengthened by this much.
+fn period_for(clusters: Clusters, slack: Size) -> TrialPeriod { Int(clusters.lap()) + 1 + slack }
+
+// Runs a scenario with and without detours, and expects the same messages to arrive on every tick.
+fn expect_no_change(scenario: Scenario, period: TrialPeriod) {
+  var plain = Simulator.new(scenario)
+  var learning = Simulator.new(Scenario { ..scenario, trial_period: period })
+  while not plain.is_complete() {
+    expect plain.now < scenario.give_up
+    plain.step()
+    learning.step()
+    var plain_wire = copy plain.network, learning_wire = copy learning.network
+    expect learning_wire.take_arrivals(plain.now) == plain_wire.take_arrivals(plain.now)
+    expect Kind.all.all(kind => learning.sent(kind) == plain.sent(kind))
+  }
+
+  expect learning.is_complete()
+  expect learning.senders.all(sender => sender.detours?.experience.avoided().is_empty() == true)
+}
+
+test "detours change no message while the links are sound, despite false gaps" (
+  lull: Lull,
+  slack: Thousands,
+) {
+  set_time_limit(120s)
+
+  // It takes two laps of entries, and a window after them, before a link can be avoided.
+  var scenario = lull.scenario()
+  scenario.entries += 2 * Int(scenario.clusters.lap())
+  expect_no_change(scenario, period_for(scenario.clusters, slack))
 }
 
 type Fault = lies(Lie) | crashes(Dozens)
@@ -310,8 +342,10 @@ fn Siege.scenario(self) -> (Scenario, Size) {
 }
 
 // A sender that's stranded by broken links would stall `run`, so this waits only for the survivor.
-fn outlast(siege: Siege) {
-  (scenario, survivor) = siege.scenario()
+fn outlast(siege: Siege, slack: Size? = none) {
+  (plain, survivor) = siege.scenario()
+  trial_period = slack.map(extra => period_for(plain.clusters, extra))
+  scenario = Scenario { ..plain, trial_period }
   var world = Simulator.new(scenario), latest_progress = 0
   while min(world.coverage.entries, world.senders[survivor].backlog.discarded) < scenario.entries {
     before = world.work_done()
@@ -326,6 +360,8 @@ fn outlast(siege: Siege) {
     }
   }
 
+  copies = world.sent(:first) + world.sent(:resend)
+  expect world.senders.sum(sender => sender.copies_sent) == copies
   if siege.breakage == 0 { expect world.run() == :complete }
 }
 
@@ -334,9 +370,14 @@ test "a stream that overflows the window outlasts crashes, liars and broken link
   outlast(siege)
 }
 
+test "it outlasts them with detours too" (siege: Siege, slack: Thousands) {
+  set_time_limit(120s)
+  outlast(siege, slack)
+}
+
 test "the longest stream outlasts the worst siege, whatever the liar does" {
   set_time_limit(120s)
-  outlast(Siege {
+  siege = Siege {
     seed: 1,
     overflow: 2 * window,
     is_committed_at_once: true,
@@ -346,7 +387,35 @@ test "the longest stream outlasts the worst siege, whatever the liar does" {
     faults: [:lies(each(Lie.all)), :crashes(10)],
     breakage: 100,
     outages: [],
-  })
+  }
+
+  outlast(siege)
+  outlast(siege, slack: 1000)
+}
+
+test "entries arrive by a sender that avoids its only links, while the others disagree" {
+  // s0 learns to avoid r0 and r1 while s1 is away. Then it's left alone, with just those two links.
+  links = "s0-r0@0..300 s0-r1@0..300 s1@0..250 s0-r2@300.. s0-r3@300.. s1@300.. s2@300.. s3@300.."
+  scenario = Scenario { ..calm(2000), cuts: cuts(links), trial_period: 5000, seed: each(1..=3) }
+  var world = Simulator.new(scenario)
+  while world.now < 300 { world.step() }
+  opinions = world.senders.map(sender => Set.of(sender.detours?.experience.avoided() else []))
+  expect [0, 1].all(receiver => opinions[0].has(Route { sender: 0, receiver }))
+  expect opinions[0] != opinions[1]
+
+  expect world.run() == :complete and world.coverage.entries == 2000
+}
+
+test "the stream resumes after the senders have come to avoid every link" {
+  outage =
+    cuts("r0-r1@10..400 r0-r2@10..400 r0-r3@10..400 r1-r2@10..400 r1-r3@10..400 r2-r3@10..400")
+  var world = Simulator.new(Scenario { ..calm(2000), cuts: outage, trial_period: 5000 })
+  while world.senders.any(sender => sender.detours?.experience.avoided().size != 16) {
+    expect world.now < 1000
+    world.step()
+  }
+
+  expect world.run() == :complete and world.coverage.entries == 2000
 }
 
 test "a receiver that crashes as the only honest holder of an entry takes that entry with it" {
