@@ -8,7 +8,7 @@ const every_link = List.filled_by(16, n => Route { sender: n / 4, receiver: n % 
 fn avoiding(links: [Route]) -> Detours {
   var detours = Detours.new(four_by_four, 1000)
   for position, link in links + links {
-    detours.experience.note(Outcome { position, link, is_missed: true })
+    detours.experience.note([Outcome { position, link, is_missed: true }])
   }
 
   detours.experience.count_before(2 * links.size + window)

@@ -7,20 +7,85 @@ import ./rotation { Route }
 pub data Outcome { position: Position, link: Route, is_missed: Bool }
 
 pub type Experience {
-  // The outcomes that are too recent to count, in stream order.
-  pub readonly recent: Deque<Outcome> = Deque(),
+  // Every outcome that it was ever told, for the proofs alone.
+  pub readonly history: ProofOnly<List<Outcome>> = proof_only([]),
+  // The last of those, which are too recent to count.
+  recent: Deque<Outcome> = Deque(),
   // How many entries in a row each link has missed. A link whose last entry arrived isn't here.
   streaks: Map<Route, Size> = Map(),
 }
+  claim is_in_stream_order(@history)
+  claim @recent.size <= @history.size
+  claim every at, outcome in @recent { outcome == @history[@history.size - @recent.size + at] }
+  claim every link: Route { (@streaks.get(link) else 0) == streak(@counted(), link) }
 
-pub fn Experience.new() -> Experience { Experience {} }
+pub spec fn Experience.counted(self) -> [Outcome] {
+  @history[..max(@history.size - @recent.size, 0)]
+}
 
-pub fn Experience.note(edit self, outcome: Outcome) { @recent.push_back(outcome) }
+pub spec fn is_in_stream_order(outcomes: [Outcome]) -> Bool {
+  every later in 0..outcomes.size, earlier in 0..later {
+    outcomes[earlier].position < outcomes[later].position
+  }
+}
+
+spec fn streak(outcomes: [Outcome], link: Route) -> Int {
+  claim result >= 0
+  claim (result >= 1) == were_last_missed(outcomes, link, 1)
+  claim (result >= 2) == were_last_missed(outcomes, link, 2)
+
+  last = outcomes.last() else return 0
+  before = streak(outcomes[..outcomes.size - 1], link)
+  if last.link != link { before } else if last.is_missed { before + 1 } else { 0 }
+}
+
+// True if the link has this many outcomes, and that many of its last were all missed.
+pub spec fn were_last_missed(outcomes: [Outcome], link: Route, count: Int) -> Bool {
+  own = outcomes.filter(outcome => outcome.link == link)
+  own.size >= count and every at in own.size - count..own.size { own[at].is_missed }
+}
+
+// True if every entry that's counted is at least a window before this one.
+pub spec fn Experience.counts_only_before(self, next: Int) -> Bool {
+  every outcome in @counted() { outcome.position + window <= next }
+}
+
+// True if all such entries are counted, and no others.
+pub spec fn Experience.counts_just_before(self, next: Int) -> Bool {
+  every at, outcome in @history {
+    (at < @counted().size) == (outcome.position + window <= next)
+  }
+}
+
+pub spec fn Experience.has_no_miss(self) -> Bool {
+  every outcome in @history { not outcome.is_missed }
+}
+
+pub fn Experience.new() -> Experience {
+  claim result.history.is_empty()
+
+  Experience {}
+}
+
+pub fn Experience.note(edit self, outcomes: [Outcome]) {
+  proved require is_in_stream_order(outcomes)
+  proved require every before in @history, outcome in outcomes {
+    before.position < outcome.position
+  }
+
+  claim @history == old @history + outcomes and @counted() == (old self).counted()
+
+  for outcome in outcomes { @recent.push_back(outcome) }
+  @history = proof_only(@history + outcomes)
+}
 
 // Counts the entries that are at least a window before the one that's about to be put in flight.
 // Senders discard an entry at different times, but this way they count it at the same point in the
 // stream, and so mostly agree on each entry's link.
 pub fn Experience.count_before(edit self, next: Position) {
+  claim @history == old @history
+  claim if (old self).counts_only_before(next) { @counts_just_before(next) }
+
   while @recent.first() is some(outcome) and outcome.position + window <= next {
     if outcome.is_missed {
       @streaks.get_or_insert(outcome.link, 0) += 1
@@ -33,7 +98,18 @@ pub fn Experience.count_before(edit self, next: Position) {
 }
 
 pub fn Experience.avoids(self, link: Route) -> Bool {
+  claim result == were_last_missed(@counted(), link, 2)
+
+  // No link is blamed for another's losses, or for none.
+  claim if result {
+    any outcome in @history { outcome.link == link and outcome.is_missed }
+  }
+
   @streaks.get(link) is some(misses) and misses >= 2
 }
 
-pub fn Experience.avoided(self) -> List<Route> { @streaks.keys().filter(link => @avoids(link)) }
+pub fn Experience.avoided(self) -> List<Route> {
+  claim every link: Route { result.has(link) == @avoids(link) }
+
+  @streaks.keys().filter(link => @avoids(link))
+}

@@ -2,7 +2,7 @@ const link = Route { sender: 1, receiver: 2 }
 
 fn after(fates: [Bool]) -> Experience {
   var experience = Experience.new()
-  for position, is_missed in fates { experience.note(Outcome { position, link, is_missed }) }
+  for position, is_missed in fates { experience.note([Outcome { position, link, is_missed }]) }
   experience.count_before(fates.size + window)
   experience
 }
@@ -16,7 +16,10 @@ test "a link is avoided while its last two entries were both missed" {
 
 test "an entry counts once the one that's a window later, or any after that, is next" {
   var experience = Experience.new()
-  for position in [3, 19] { experience.note(Outcome { position, link, is_missed: true }) }
+  for position in [3, 19] {
+    experience.note([Outcome { position, link, is_missed: true }])
+  }
+
   experience.count_before(19 + 255)
   expect not experience.avoids(link)
 
@@ -40,7 +43,7 @@ test "each link is judged by the last two entries that count for it" (steps: Lis
     expect experience.avoids(taken) == is_bad and experience.avoided().has(taken) == is_bad
 
     outcome = Outcome { position, link: taken, is_missed }
-    experience.note(outcome)
+    experience.note([outcome])
     outcomes.push(outcome)
   }
 }

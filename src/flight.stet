@@ -1,7 +1,7 @@
 // Decides when an entry that's on its way has been lost.
 import ./clusters { Clusters }
 import ./county { Position }
-import ./detour { Detours, next_attempt }
+import ./detour { Detours, first_unskipped, knows_no_miss, next_attempt }
 import ./experience { Outcome }
 import ./rotation
 import ./timing { Tick, patience }
@@ -18,6 +18,8 @@ pub type Flight {
   claim @first_attempt <= @attempt
 
 pub fn Flight.new(detours: Detours?, position: Position, now: Tick) -> Flight {
+  claim result.attempt == first_unskipped(detours, position, 0) and not result.is_missed()
+
   attempt = next_attempt(detours, position, 0)
   Flight { position, first_attempt: attempt, attempt, began: now, complainers: Set() }
 }
@@ -52,8 +54,7 @@ pub spec fn Flight.follows_complaint(
   if not before.is_overdue(clusters, now) { return identical(self, before) }
   if @first_attempt != before.first_attempt { return false }
   if before.is_lost(clusters, receiver, now) {
-    return Size.of(before.attempt + 1) is some(next)
-      and @attempt == next_attempt(detours, @position, next)
+    return @attempt == first_unskipped(detours, @position, before.attempt + 1)
       and @began == now
       and @complainers.is_empty()
   }
@@ -97,7 +98,8 @@ pub fn Flight.complain(
 ) -> Bool {
   claim result == (old self).is_lost(clusters, receiver, now)
   claim (@attempt > old @attempt) == result and @position == old @position
-  claim if detours is none { @attempt == old @attempt + Int(result) }
+  claim if knows_no_miss(detours) { @attempt == old @attempt + Int(result) }
+  claim @is_missed() == (result or (old self).is_missed())
   claim if result { @complainers.is_empty() and @began == now }
   claim @follows_complaint(old self, clusters, detours, receiver, now)
 

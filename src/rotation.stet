@@ -37,6 +37,27 @@ proof fn exact_share(clusters: Clusters, sender: Size, entries: Size) {
   if entries > 0 { exact_share(clusters, sender, entries - 1) }
 }
 
+// Each lap of an entry's attempts tries every link. So a lap that has no skips misses none.
+pub proof fn every_link_is_tried(clusters: Clusters, position: Position, laps: Size, link: Route) {
+  spec lap = clusters.senders * clusters.receivers
+
+  require link.sender < clusters.senders, link.receiver < clusters.receivers
+  require (laps + 1) * clusters.senders * clusters.receivers <= 1 << 56
+
+  claim any attempt in laps * lap..(laps + 1) * lap {
+    route(clusters, position, Size(attempt)) == link
+  }
+
+  turn = (link.sender - position).floor_mod(clusters.senders)
+  round = (link.receiver - receiver_steps(clusters, position) - turn).floor_mod(clusters.receivers)
+  attempt = (laps * clusters.receivers + round) * clusters.senders + turn
+  prove laps * lap <= attempt < (laps + 1) * lap
+  prove attempt / clusters.senders == laps * clusters.receivers + round
+    and attempt % clusters.senders == turn
+  prove route(clusters, position, Size(attempt)).sender == link.sender
+  prove route(clusters, position, Size(attempt)).receiver == link.receiver
+}
+
 // One step for each whole lap of the senders, and one for each turn in the current lap.
 fn receiver_steps(clusters: Clusters, turns: Size) -> Int {
   turns / clusters.senders + turns % clusters.senders

@@ -3,7 +3,8 @@
 import ./backlog { Backlog }
 import ./clusters { Clusters }
 import ./county { Entry, Position }
-import ./detour { Detours, TrialPeriod, next_attempt }
+import ./detour { Detours, TrialPeriod, first_unskipped, knows_no_miss }
+import ./experience { Outcome }
 import ./flight { Flight }
 import ./message { Outgoing, Purpose }
 import ./report { Report, window }
@@ -46,11 +47,24 @@ pub type Sender {
     }
   }
 
+  // It learns of an entry once that's discarded, and counts none within a window of the next
+  // launch.
+  claim @outcomes().all(outcome => outcome.position < @backlog.discarded)
+  claim if @detours is some(detours) { detours.experience.counts_only_before(@launched()) }
+
+  claim if @detours is some(detours) { detours.clusters == @clusters }
+  claim every method { @detours?.period == (old @detours)?.period }
+
+  // Nothing but a report makes an entry missed.
+  claim every method except [hear] { @outcomes() == (old self).outcomes() }
+
 pub fn Sender.new(clusters: Clusters, id: Size, trial_period: TrialPeriod? = none) -> Sender {
   require id < clusters.senders
   claim result.id == id and result.backlog.tally.clusters == clusters
   claim result.backlog.committed() == 0
   claim result.backlog.tally.confirmed.all(progress => progress == 0)
+  claim result.detours?.period == trial_period
+  claim every position: Position { not result.has_missed(position) }
 
   detours = trial_period.map(period => Detours.new(clusters, period))
   Sender { clusters, id, backlog: Backlog.new(clusters), detours }
@@ -58,6 +72,16 @@ pub fn Sender.new(clusters: Clusters, id: Size, trial_period: TrialPeriod? = non
 
 spec fn Sender.flight_at(self, position: Position) -> Flight? {
   @flights.get(position - @backlog.discarded)
+}
+
+spec fn Sender.outcomes(self) -> [Outcome] {
+  detours = @detours else return []
+  detours.experience.history
+}
+
+spec fn Sender.has_missed(self, position: Position) -> Bool {
+  (@flight_at(position) is some(flight) and flight.is_missed())
+    or any outcome in @outcomes() { outcome.position == position and outcome.is_missed }
 }
 
 // How many entries are in flight or discarded.
@@ -87,8 +111,19 @@ pub fn Sender.tick(edit self, now: Tick) -> List<Outgoing> {
   claim result == @flights[old @flights.size..].flat_map(
     flight => (old self).duty(flight.position, flight.attempt, :first)
   )
-  claim if @detours is none {
+
+  // Its turns are the usual ones until it has learned of a miss.
+  claim if knows_no_miss(old @detours) {
     every flight in @flights[old @flights.size..] { flight.attempt == 0 }
+  }
+
+  // Each entry is routed by all the outcomes that are at least a window before it.
+  claim before Flight.new(detours, position, _) {
+    detours?.period == (old @detours)?.period
+      and if detours is some(rules) {
+        rules.experience.history == (old self).outcomes()
+          and rules.experience.counts_just_before(position)
+      }
   }
 
   var outgoing = List<Outgoing>()
@@ -129,7 +164,7 @@ pub fn Sender.hear(edit self, receiver: Size, report: Report, now: Tick) -> List
   claim every flight in @flights {
     (old self).flight_at(flight.position) is some(before)
       and if report.lacks(flight.position) {
-        flight.follows_complaint(before, @clusters, old @detours, receiver, now)
+        flight.follows_complaint(before, @clusters, @detours, receiver, now)
       } else {
         identical(flight, before)
       }
@@ -137,7 +172,7 @@ pub fn Sender.hear(edit self, receiver: Size, report: Report, now: Tick) -> List
 
   // It resends just the entries that this report shows to be lost, each once, and only in its turn.
   claim result == (old @flights).last_items(@flights.size)
-    .flat_map(flight => (old self).resend(flight, receiver, report, now))
+    .flat_map(flight => @resend(flight, receiver, report, now))
 
   // Whoever the liars are, nothing is resent unless an honest receiver has reported it overdue.
   claim every liars: List<Size> {
@@ -151,22 +186,50 @@ pub fn Sender.hear(edit self, receiver: Size, report: Report, now: Tick) -> List
     }
   }
 
+  // Nor does any entry become missed, so false reports alone never make it avoid a link.
+  claim every liars: List<Size>, position: Position {
+    if liars.size <= @clusters.max_liars
+        and @has_missed(position)
+        and not (old self).has_missed(position) {
+      report.lacks(position)
+        and (old self).flight_at(position) is some(flight)
+        and flight.is_overdue(@clusters, now)
+        and flight.has_honest_witness(receiver, liars)
+    }
+  }
+
+  // It learns how the entries that it discards from flight had fared, and nothing else.
+  claim if @detours is not none {
+    @outcomes()
+      == (old self).outcomes() + (old @flights)[..old @flights.size - @flights.size].map(
+        flight => flight.outcome(@clusters)
+      )
+  }
+
+  // None of them counts yet, so it avoids the links that it did.
+  claim if (old @detours, @detours) is (some(before), some(after)) {
+    after.experience.counted() == before.experience.counted()
+  }
+
   first_kept = @backlog.discarded
   @backlog.confirm(receiver, report.progress)
 
   // A sender that lags behind its cluster may discard entries that it never launched.
   landed = min(@backlog.discarded - first_kept, @flights.size)
   if edit @detours is some(detours) {
-    for flight in @flights[..landed] { detours.experience.note(flight.outcome(@clusters)) }
+    detours.experience.note(@flights[..landed].map(flight => flight.outcome(@clusters)))
   }
 
   @flights.remove_range(0, landed)
 
   spec remaining = @flights
+  spec settled = self
   var outgoing = List<Outgoing>()
   for at in 0..@flights.size {
     // A complaint changes only its own flight, so each is judged as it was before this report.
     invariant every later in at..@flights.size { identical(@flights[later], remaining[later]) }
+    invariant outgoing
+      == remaining[..at].flat_map(flight => settled.resend(flight, receiver, report, now))
 
     if not report.lacks(@flights[at].position) { continue }
     is_lost = @flights[at].complain(@clusters, @detours, receiver, now)
@@ -185,8 +248,9 @@ spec fn Sender.resend(
   now: Tick,
 ) -> [Outgoing] {
   is_lost = report.lacks(flight.position) and flight.is_lost(@clusters, receiver, now)
-  if is_lost and Size.of(flight.attempt + 1) is some(next) {
-    @duty(flight.position, next_attempt(@detours, flight.position, next), :resend)
+  if is_lost
+      and Size.of(first_unskipped(@detours, flight.position, flight.attempt + 1)) is some(next) {
+    @duty(flight.position, next, :resend)
   } else {
     []
   }
