@@ -48,13 +48,12 @@ pub proof fn every_link_is_tried(clusters: Clusters, position: Position, laps: S
     route(clusters, position, Size(attempt)) == link
   }
 
+  // The turn within a round of the senders picks the sender, and then the round picks the receiver.
   turn = (link.sender - position).floor_mod(clusters.senders)
   round = (link.receiver - receiver_steps(clusters, position) - turn).floor_mod(clusters.receivers)
   attempt = (laps * clusters.receivers + round) * clusters.senders + turn
-  prove laps * lap <= attempt < (laps + 1) * lap
   prove attempt / clusters.senders == laps * clusters.receivers + round
     and attempt % clusters.senders == turn
-  prove route(clusters, position, Size(attempt)).sender == link.sender
   prove route(clusters, position, Size(attempt)).receiver == link.receiver
 }
 
