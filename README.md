@@ -11,6 +11,7 @@ reports delivery, resends and traffic, beside a run in which everyone sends ever
     tmp/tell --entries 1 --cut s0 --liar r1:forge --follow 0   # one entry's story, tick by tick
     tmp/tell --liar r0:boast --liar r1:boast            # more liars than allowed for: UNSAFE
     tmp/tell --liar r0:boast --liar r1:boast --receivers 5 --max-liars 2   # safe again
+    tmp/tell --entries 20000 --cut s0 --detour 2000     # the senders learn to go around s0
     tmp/tell --help
 
 The second run ends with this. Far less crosses between the clusters, at the price of traffic among
@@ -57,6 +58,28 @@ The nodes do no input or output. src/simulator.stet carries their messages over 
 | `--liar r2:mute` | r2 says nothing. |
 | `--liar r2:erratic` | r2 picks one of those, or the truth, for each message. |
 
+## Detours
+
+Senders don't usually learn that a node is dead, so each entry that falls to it waits for a resend.
+With `--detour N`, each sender learns by itself, and there are no new messages.
+
+- An entry is *missed* if a quorum ever reported it overdue. A sender avoids a link while the last
+  two entries that began on it were missed, counting each 256 entries later (src/experience.stet).
+- It skips an attempt on such a link, and goes straight to the next. After one *lap* of attempts,
+  which is senders × receivers, it skips no more (src/detour.stet).
+- A link may heal, so one lap of entries in every N are trials, which begin on their usual links. N
+  must be more than a lap.
+
+The report then has what each sender sent, and a line such as `Links avoided: s0, r2, s3-r1`, where
+a node's name stands for all of its links. NOTES.md has the exact rules.
+
+| `tell --entries 20000 --cut s0` with | Resends | Mean delay in ticks |
+|-|-:|-:|
+| nothing more | 5,000 | 30.1 |
+| `--detour 2000` | 104 | 8.3 |
+| `--rate 12` | 5,000 | 592.5 |
+| `--rate 12 --detour 2000` | 104 | 11.4 |
+
 ## Limits
 
 - `--max-liars` has to count crashed receivers too. Otherwise the only honest receiver that has a
@@ -66,7 +89,8 @@ The nodes do no input or output. src/simulator.stet carries their messages over 
   `tell --cut r0-r3 --cut r1-r3 --cut r2-r3` stalls with r3 having applied nothing.
 - Wide clusters may need a larger `--give-up`, as each resend waits longer the more senders there
   are. With s0 to s32 cut off, `tell --senders 100 --entries 100` gives up at tick 5,000, though it
-  would complete at 6,644.
+  would complete at 6,644. A run with `--detour` may need more too: if only avoided links still
+  work, an entry waits for its second lap of attempts.
 - All to all needs much memory when the clusters are wide and the rate is high.
   `tell --senders 100 --receivers 100 --rate 1000` takes 2.9 GB.
 
@@ -93,22 +117,33 @@ These are proved of each node, whatever messages it hears:
 - An entry counts as delivered exactly when more receivers have confirmed it than could be lying,
   and a sender discards only delivered entries. Nothing but a receiver's own report confirms for it.
 - A sender resends an entry exactly when more receivers than could be lying have reported it overdue
-  since the last attempt, and the next attempt is its turn. So one of them is honest, if the liars
-  are within `--max-liars`. The entry may have arrived since that report was made.
+  since the last attempt, and the next attempt that it doesn't skip is its turn. So one of them is
+  honest, if the liars are within `--max-liars`. The entry may have arrived since that report was
+  made.
 - Apart from resends, a sender sends each entry of its own part once as it enters the window, unless
-  it's delivered by then, and sends nothing else. The senders' parts differ by at most one entry. No
-  sender has more than 256 entries in flight.
+  it's delivered by then, and sends nothing else. The senders' parts differ by at most one entry,
+  unless `--detour` has taught one of them of a miss. No sender has more than 256 entries in flight.
+- With `--detour`, a sender avoids a link exactly while the last two entries that it counted for
+  that link were missed. It counts each entry that it had in flight, just before it puts one that's
+  256 or more later in flight. Within `--max-liars`, no entry is missed unless an honest receiver
+  has reported it overdue.
+- A sender skips just the first lap's attempts on avoided links, apart from a trial's attempt 0. So
+  it skips nothing until it has learned of a miss, and nothing in an entry's second lap or later,
+  each of which tries every link.
 - An honest receiver confirms exactly what it has applied, and complains only of entries that it
   lacks. It keeps every genuine entry, and applies it as soon as it has all those before it. Its
   register has each resident's latest applied address.
 
 These are only tested:
 - That every entry arrives in the end. Generated runs mix liars, crashed senders and receivers,
-  outages, loss, and links that break for good, on streams of up to three windows.
+  outages, loss, and links that break for good, on streams of up to three windows, with and without
+  `--detour`. Other runs leave only avoided links, with senders that disagree about them.
 - That a sender waits long enough, so that each entry crosses just once if nothing goes wrong, or if
   liars only report false gaps. That every sender and link then really carries an even share.
-- That resends try every link, that each liar tells the lie that it's named for, and when a run
-  gives up.
+  That `--detour` changes no message in those runs.
+- That a missed entry counts for the link of its first send, and that a trial ends a detour around a
+  link that has healed.
+- That each liar tells the lie that it's named for, and when a run gives up.
 - That the simulator gives the network each message under its real author's name, and hands it on
   to the right receiver as it arrived.
 - Reading the command line, what's printed, which exit code goes with each ending, the counts and

@@ -6,6 +6,11 @@ set -e
 "$PROGRAM" --entries 500000 > calm
 grep -Eq '^copies between clusters +500,000 +8,000,000$' calm
 
+# Only the first window and the trials wait for the crashed sender, however long the stream is.
+"$PROGRAM" --entries 500000 --rate 12 --cut s0 --detour 2000 > detour
+grep -q '^Links avoided: s0$' detour
+grep -Eq '^  resends +1,064 ' detour
+
 "$PROGRAM" --senders 100 --receivers 100 --max-liars 33 --loss 5 --liar r7:boast > wide
 grep -q 'at least 34 receivers): 1,000 of 1,000$' wide
 
