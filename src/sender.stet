@@ -94,6 +94,8 @@ pub fn Sender.commit(edit self, entry: Entry) {
     @backlog.get(position) == (old @backlog).get(position)
   }
 
+  claim identical(@detours, old @detours)
+
   @backlog.add(entry)
 }
 
@@ -124,6 +126,15 @@ pub fn Sender.tick(edit self, now: Tick) -> List<Outgoing> {
         rules.experience.history == (old self).outcomes()
           and rules.experience.counts_just_before(position)
       }
+  }
+
+  // Nothing is counted ahead of a launch that's yet to come.
+  claim if (old @detours, @detours) is (some(before), some(after)) {
+    if @launched() == old @launched() {
+      after.experience.counted() == before.experience.counted()
+    } else {
+      after.experience.counts_just_before(@launched() - 1)
+    }
   }
 
   var outgoing = List<Outgoing>()
