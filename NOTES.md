@@ -1,7 +1,13 @@
 # Notes
 
 ## Open questions
-None.
+- **May a sender wait longer before a resend when the clusters are far apart?** The ticket for
+  `--latency` keeps the usual timing, but also says that distance isn't a fault. With the usual wait,
+  `tell --latency 50` resends 3,920 times though nothing is lost, and with `--detour` avoids every
+  link. That breaks rules 6 and 9, which the ticket doesn't name. So they win, and the wait grows
+  for just the settings at which it could be too short (see "Rules of `--latency`"). A sender can't
+  tell a slow entry from a lost one, so it waits as long in runs with faults. If the needless resends
+  are what you want to see, rules 6 and 9 need an exception for distance.
 
 ## What must always hold
 1. An entry counts as delivered only when more receivers confirm it than could be lying.
@@ -19,6 +25,9 @@ None.
 8. A detour never strands an entry. Rule 5 holds even if only avoided links still work, or the
    senders disagree about them.
 9. When nothing goes wrong, or liars only report false gaps, `--detour` changes no message.
+10. Every message between the clusters that isn't lost arrives from A to B ticks after it was sent,
+    in both protocols, where `--latency` is `A..B`.
+11. Without `--latency`, or with `3..6`, every run prints what it did before there was that option.
 
 ## Other rules
 - How many receivers could be lying is a setting, which is 1 unless it's raised, and is never 0.
@@ -37,10 +46,10 @@ None.
   node is waited for. "Applied everywhere" and the delay leave out the same nodes, in both
   protocols. A node that's stranded by several cut links is waited for, so that run stalls.
 - A run stalls after `--give-up` ticks in which no node applied or discarded anything, even if a cut
-  would have healed later.
+  would have healed later, or messages are still on their way. All to all never gives up.
 - A run ends as unsafe at the very report that makes a sender discard an entry too soon. The other
   messages that were due in that tick never arrive.
-- A message takes 3 to 6 ticks between the clusters, and 1 or 2 among the receivers. A cut loses the
+- A message takes 1 or 2 ticks among the receivers, whatever `--latency` is. A cut loses the
   messages that are sent while it lasts, and not those already on their way.
 - At most 256 entries are in flight. If the county commits faster than they're delivered, the rest
   queue, and their wait counts in the delay, which runs from commit until applied everywhere.
@@ -52,6 +61,18 @@ None.
   to 256 entries for each request.
 - Only memory limits the stream and the clusters. With four nodes a side, an entry takes about 600
   bytes at the default rate. A run that can't get its memory exits with 102.
+
+## Rules of `--latency A..B`
+- Each entry or report between the clusters takes from A to B ticks, with each equally likely. `N`
+  means `N..N`, and the default is `3..6`. Anything but 1 ≤ A ≤ B ≤ 1000 is refused.
+- Distance isn't a fault, so rules 6 and 9 hold at any latency.
+- An entry is overdue once an attempt is more than senders + 17 ticks old. That's the *usual wait*.
+  It's never shortened, and is lengthened only if an honest report could come later than that about
+  an entry that's merely on its way. The wait is then as long as such a report can take:
+  - That's 2B + 1 ticks.
+  - It's senders − 1 + B − A more if there are several senders and entries may queue, since they
+    then put an entry in flight at different ticks. Entries may queue if there are more than 256,
+    and the county commits more than 256 in 2B + senders + 1 ticks.
 
 ## Rules of `--detour N`
 Each sender follows these alone, for every entry that it puts in flight, whoever's turn it is. There
