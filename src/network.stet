@@ -3,6 +3,7 @@
 import random { Rng }
 import ./clusters { Node }
 import ./cut { Cut }
+import ./latency { Latency, peer_latency }
 import ./message { Message, Outgoing }
 import ./timing { Distance, Tick }
 import ./traffic { Traffic }
@@ -12,6 +13,8 @@ pub type Percent = Int where 0 <= it <= 100
 pub data Envelope { from: Node, to: Node, message: Message }
 
 pub type Network {
+  // Between the clusters.
+  pub readonly latency: Latency,
   loss: Percent,
   cuts: List<Cut>,
   rng: Rng,
@@ -24,10 +27,10 @@ pub spec fn Network.carries(self, envelope: Envelope) -> Bool {
   any _, due in @by_arrival { due.has(envelope) }
 }
 
-pub fn Network.new(loss: Percent, cuts: [Cut], take rng: Rng) -> Network {
+pub fn Network.new(latency: Latency, loss: Percent, cuts: [Cut], take rng: Rng) -> Network {
   claim every envelope: Envelope { not result.carries(envelope) }
 
-  Network { loss, cuts: copy cuts, rng, by_arrival: Map(), traffic: Traffic.new() }
+  Network { latency, loss, cuts: copy cuts, rng, by_arrival: Map(), traffic: Traffic.new() }
 }
 
 // Returns when the message will arrive, or none if it's lost.
@@ -45,7 +48,8 @@ pub fn Network.send(edit self, from: Node, outgoing: Outgoing, now: Tick) -> ign
   @traffic.record(message, distance, is_lost)
   if is_lost { return none }
 
-  arrival = now + @rng.between(distance.fastest, distance.slowest)
+  delays = if distance is :between_clusters { @latency } else { peer_latency }
+  arrival = now + @rng.between(delays.fastest, delays.slowest)
   @by_arrival.get_or_insert(arrival, []).push(Envelope { from, to, message })
   arrival
 }

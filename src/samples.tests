@@ -3,6 +3,7 @@ import ./address { Address, Change, Resident }
 import ./clusters { Clusters }
 import ./county { County, Entry }
 import ./cut { Cut }
+import ./latency { Delay, Latency }
 import ./scenario { Scenario }
 
 // A committed stream in which entry n moves resident n % 3 to house n.
@@ -18,6 +19,8 @@ pub const four_by_four = Clusters { senders: 4, receivers: 4, max_liars: 1 }
 pub fn calm(entries: Size) -> Scenario {
   Scenario { clusters: four_by_four, entries, rate: 4, seed: 1, give_up: 5000 }
 }
+
+pub fn ticks(fastest: Delay, slowest: Delay) -> Latency { Latency { fastest, slowest } }
 
 // Reads cuts that are separated by spaces.
 pub fn cuts(text: Str) -> List<Cut> {

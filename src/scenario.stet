@@ -5,6 +5,7 @@ import ./clusters { Clusters, Node, Positive }
 import ./county { County, Entry, Position }
 import ./cut { Cut }
 import ./detour { TrialPeriod }
+import ./latency { Latency, usual_latency }
 import ./liar { Liar, Lie }
 import ./network { Network, Percent }
 import ./timing { Tick }
@@ -15,6 +16,8 @@ pub data Scenario {
   // How many entries the county commits on each tick.
   rate: Positive,
   seed: Int,
+  // How many ticks a message takes between the clusters.
+  latency: Latency = usual_latency,
   loss: Percent = 0,
   cuts: List<Cut> = [],
   // There may be more of these than the clusters allow for, to show what goes wrong then.
@@ -40,7 +43,7 @@ pub fn Scenario.stream(self) -> List<Entry> {
 
 pub fn Scenario.commit_time(self, position: Position) -> Tick { position / @rate }
 
-pub fn Scenario.network(self) -> Network { Network.new(@loss, @cuts, @rng(:links)) }
+pub fn Scenario.network(self) -> Network { Network.new(@latency, @loss, @cuts, @rng(:links)) }
 
 pub spec fn Scenario.names_liar(self, id: Int) -> Bool {
   any liar in @liars { liar.receiver == id }
