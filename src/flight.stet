@@ -4,7 +4,7 @@ import ./county { Position }
 import ./detour { Detours, first_unskipped, knows_no_miss, next_attempt }
 import ./experience { Outcome }
 import ./rotation
-import ./timing { Tick, patience }
+import ./timing { Tick }
 
 pub type Flight {
   pub readonly position: Position,
@@ -32,14 +32,18 @@ pub fn Flight.outcome(self, clusters: Clusters) -> Outcome {
   Outcome { position: @position, link, is_missed: @is_missed() }
 }
 
-pub spec fn Flight.is_overdue(self, clusters: Clusters, now: Tick) -> Bool {
-  now - @began > patience(clusters)
-}
+pub spec fn Flight.is_overdue(self, patience: Int, now: Tick) -> Bool { now - @began > patience }
 
 // True if the entry is overdue, and with this receiver more have complained than could be lying.
-pub spec fn Flight.is_lost(self, clusters: Clusters, receiver: Size, now: Tick) -> Bool {
+pub spec fn Flight.is_lost(
+  self,
+  clusters: Clusters,
+  patience: Int,
+  receiver: Size,
+  now: Tick,
+) -> Bool {
   witnesses = @complainers.size + Int(not @complainers.has(receiver))
-  @is_overdue(clusters, now) and witnesses > clusters.max_liars
+  @is_overdue(patience, now) and witnesses > clusters.max_liars
 }
 
 // A complaint counts once the entry is overdue, in its author's name, and for one attempt.
@@ -47,13 +51,14 @@ pub spec fn Flight.follows_complaint(
   self,
   before: Flight,
   clusters: Clusters,
+  patience: Int,
   detours: Detours?,
   receiver: Size,
   now: Tick,
 ) -> Bool {
-  if not before.is_overdue(clusters, now) { return identical(self, before) }
+  if not before.is_overdue(patience, now) { return identical(self, before) }
   if @first_attempt != before.first_attempt { return false }
-  if before.is_lost(clusters, receiver, now) {
+  if before.is_lost(clusters, patience, receiver, now) {
     return @attempt == first_unskipped(detours, @position, before.attempt + 1)
       and @began == now
       and @complainers.is_empty()
@@ -72,13 +77,15 @@ pub spec fn Flight.has_honest_witness(self, receiver: Size, liars: [Size]) -> Bo
 pub proof fn an_honest_receiver_complained(
   flight: Flight,
   clusters: Clusters,
+  patience: Int,
   receiver: Size,
   now: Tick,
   liars: [Size],
 ) {
-  require flight.is_lost(clusters, receiver, now), liars.size <= clusters.max_liars
+  require flight.is_lost(clusters, patience, receiver, now), liars.size <= clusters.max_liars
 
-  about flight.is_lost(clusters, receiver, now), flight.has_honest_witness(receiver, liars)
+  about flight.is_lost(clusters, patience, receiver, now),
+    flight.has_honest_witness(receiver, liars)
   claim flight.has_honest_witness(receiver, liars)
 
   if not flight.has_honest_witness(receiver, liars) {
@@ -92,16 +99,17 @@ pub proof fn an_honest_receiver_complained(
 pub fn Flight.complain(
   edit self,
   clusters: Clusters,
+  patience: Int,
   detours: Detours?,
   receiver: Size,
   now: Tick,
 ) -> Bool {
-  claim result == (old self).is_lost(clusters, receiver, now)
+  claim result == (old self).is_lost(clusters, patience, receiver, now)
   claim (@attempt > old @attempt) == result and @position == old @position
   claim if knows_no_miss(detours) { @attempt == old @attempt + Int(result) }
   claim @is_missed() == (result or (old self).is_missed())
   claim if result { @complainers.is_empty() and @began == now }
-  claim @follows_complaint(old self, clusters, detours, receiver, now)
+  claim @follows_complaint(old self, clusters, patience, detours, receiver, now)
 
   // No receiver can bring about a resend by itself, or complain in another's name.
   claim if result {
@@ -110,7 +118,7 @@ pub fn Flight.complain(
 
   claim every other in @complainers { other == receiver or (old @complainers).has(other) }
 
-  if now - @began <= patience(clusters) { return false }
+  if now - @began <= patience { return false }
 
   @complainers.add(receiver)
   if @complainers.size < clusters.quorum() { return false }

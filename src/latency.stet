@@ -5,6 +5,8 @@ pub type Delay = Int where 1 <= it <= 1000
 // Both ends are included.
 pub data Latency { fastest: Delay, slowest: Delay } where fastest <= slowest
 
+pub fn Latency.spread(self) -> Int { @slowest - @fastest }
+
 // Between the clusters, unless a run asks for another.
 pub const usual_latency = Latency { fastest: 3, slowest: 6 }
 

@@ -13,6 +13,8 @@ import ./timing { Tick }
 
 pub type Sender {
   clusters: Clusters,
+  // How many ticks an attempt lasts before it can be overdue.
+  patience: Int,
   pub readonly id: Size,
   pub readonly backlog: Backlog,
   flights: List<Flight> = [],
@@ -23,6 +25,7 @@ pub type Sender {
 }
   claim @backlog.tally.clusters == @clusters
   claim every method { @id == old @id and @clusters == old @clusters }
+  claim every method { @patience == old @patience }
 
   // The entries in flight are the first that it keeps, up to one window of them.
   claim @flights.size <= window and @launched() <= @backlog.committed()
@@ -58,7 +61,12 @@ pub type Sender {
   // Nothing but a report makes an entry missed.
   claim every method except [hear] { @outcomes() == (old self).outcomes() }
 
-pub fn Sender.new(clusters: Clusters, id: Size, trial_period: TrialPeriod? = none) -> Sender {
+pub fn Sender.new(
+  clusters: Clusters,
+  patience: Int,
+  id: Size,
+  trial_period: TrialPeriod? = none,
+) -> Sender {
   require id < clusters.senders
   claim result.id == id and result.backlog.tally.clusters == clusters
   claim result.backlog.committed() == 0
@@ -67,7 +75,7 @@ pub fn Sender.new(clusters: Clusters, id: Size, trial_period: TrialPeriod? = non
   claim every position: Position { not result.has_missed(position) }
 
   detours = trial_period.map(period => Detours.new(clusters, period))
-  Sender { clusters, id, backlog: Backlog.new(clusters), detours }
+  Sender { clusters, patience, id, backlog: Backlog.new(clusters), detours }
 }
 
 spec fn Sender.flight_at(self, position: Position) -> Flight? {
@@ -175,7 +183,7 @@ pub fn Sender.hear(edit self, receiver: Size, report: Report, now: Tick) -> List
   claim every flight in @flights {
     (old self).flight_at(flight.position) is some(before)
       and if report.lacks(flight.position) {
-        flight.follows_complaint(before, @clusters, @detours, receiver, now)
+        flight.follows_complaint(before, @clusters, @patience, @detours, receiver, now)
       } else {
         identical(flight, before)
       }
@@ -204,7 +212,7 @@ pub fn Sender.hear(edit self, receiver: Size, report: Report, now: Tick) -> List
         and not (old self).has_missed(position) {
       report.lacks(position)
         and (old self).flight_at(position) is some(flight)
-        and flight.is_overdue(@clusters, now)
+        and flight.is_overdue(@patience, now)
         and flight.has_honest_witness(receiver, liars)
     }
   }
@@ -243,7 +251,7 @@ pub fn Sender.hear(edit self, receiver: Size, report: Report, now: Tick) -> List
       == remaining[..at].flat_map(flight => settled.resend(flight, receiver, report, now))
 
     if not report.lacks(@flights[at].position) { continue }
-    is_lost = @flights[at].complain(@clusters, @detours, receiver, now)
+    is_lost = @flights[at].complain(@clusters, @patience, @detours, receiver, now)
     if is_lost and @own_turn(@flights[at]) is some(resend) { outgoing.push(resend) }
   }
 
@@ -258,7 +266,7 @@ spec fn Sender.resend(
   report: Report,
   now: Tick,
 ) -> [Outgoing] {
-  is_lost = report.lacks(flight.position) and flight.is_lost(@clusters, receiver, now)
+  is_lost = report.lacks(flight.position) and flight.is_lost(@clusters, @patience, receiver, now)
   if is_lost
       and Size.of(first_unskipped(@detours, flight.position, flight.attempt + 1)) is some(next) {
     @duty(flight.position, next, :resend)

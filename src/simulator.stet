@@ -11,7 +11,7 @@ import ./scenario { Scenario, few_lie }
 import ./sender { Sender }
 import ./story { Story }
 import ./tally { Truth }
-import ./timing { Tick }
+import ./timing { Tick, patience }
 
 pub type Ending =
   | complete
@@ -156,13 +156,14 @@ pub fn Simulator.new(scenario: Scenario, follow: Position? = none) -> Simulator 
   claim result.has_lost_nothing()
 
   clusters = scenario.clusters
+  wait = patience(clusters, scenario.latency, scenario.entries, scenario.rate)
   Simulator {
     scenario,
     stream: scenario.stream(),
     network: scenario.network(),
     senders: List.filled_by(
       clusters.senders,
-      id => Sender.new(clusters, id, scenario.trial_period),
+      id => Sender.new(clusters, wait, id, scenario.trial_period),
     ),
     receivers: List.filled_by(clusters.receivers, id => Receiver.new(clusters, id)),
     story: Story.new(follow),

@@ -1,11 +1,12 @@
 import ./clusters { Clusters }
 import ./cut { Cut }
 import ./detour { TrialPeriod }
+import ./latency { Latency, usual_latency }
 import ./liar { Liar, Lie }
 import ./network { Percent }
 import ./report { window }
 import ./rotation { Route }
-import ./samples { calm, cuts }
+import ./samples { calm, cuts, ticks }
 import ./traffic { Kind }
 
 // Runs a scenario, and expects the whole stream to be applied and discarded.
@@ -280,6 +281,41 @@ test "detours change no message while the links are sound, despite false gaps" (
   expect_no_change(scenario, period_for(scenario.clusters, slack))
 }
 
+test "distance causes no resend and no detour, even where the usual wait is just too short" {
+  set_time_limit(120s)
+  (latency, senders, rate) = each(
+    (ticks(9, 9), 1, 4),
+    (ticks(10, 10), 4, 1000),
+    (ticks(9, 10), 4, 12),
+    (ticks(1, 10), 4, 1000),
+    (ticks(11, 11), 4, 4),
+    (ticks(50, 50), 4, 4),
+    (ticks(1, 1000), 4, 4),
+    (ticks(1000, 1000), 4, 4),
+  )
+
+  clusters = Clusters { senders, receivers: 4, max_liars: 1 }
+  liars = List.filled(each(0, 1), Liar { receiver: 1, lie: :deny })
+  scenario = Scenario { ..calm(3 * window), clusters, latency, rate, liars }
+  world = completed(scenario)
+  expect world.sent(:first) == 3 * window and world.sent(:resend) == 0
+
+  // At the greatest distance, each window takes over 2,000 ticks.
+  expect_no_change(Scenario { ..scenario, give_up: 7000 }, 2000)
+}
+
+test "nothing is resent while the links are sound, at any latency" (lull: Lull, latency: Latency) {
+  set_time_limit(120s)
+  world = completed(Scenario { ..lull.scenario(), latency })
+  expect world.sent(:first) == 2 * window and world.sent(:resend) == 0
+}
+
+test "far apart, the others still take over from a sender that's cut off" {
+  latency = each(ticks(50, 50), ticks(40, 60), ticks(1000, 1000))
+  world = completed(Scenario { ..calm(each(100, 600)), latency, cuts: cuts("s0") })
+  expect world.sent(:resend) == world.stream.size / 4
+}
+
 type Fault = lies(Lie) | crashes(Dozens)
 type Faults = List<Fault> where it.size <= 3
 type Overflow = Int where 1 <= it <= 2 * window
@@ -342,10 +378,13 @@ fn Siege.scenario(self) -> (Scenario, Size) {
 }
 
 // A sender that's stranded by broken links would stall `run`, so this waits only for the survivor.
-fn outlast(siege: Siege, slack: Size? = none) {
+fn outlast(siege: Siege, slack: Size? = none, latency: Latency = usual_latency) {
   (plain, survivor) = siege.scenario()
   trial_period = slack.map(extra => period_for(plain.clusters, extra))
-  scenario = Scenario { ..plain, trial_period }
+
+  // Each resend waits longer the further apart the clusters are.
+  give_up = plain.give_up * latency.slowest.ceil_div(usual_latency.slowest)
+  scenario = Scenario { ..plain, trial_period, latency, give_up }
   var world = Simulator.new(scenario), latest_progress = 0
   while min(world.coverage.entries, world.senders[survivor].backlog.discarded) < scenario.entries {
     before = world.work_done()
@@ -373,6 +412,16 @@ test "a stream that overflows the window outlasts crashes, liars and broken link
 test "it outlasts them with detours too" (siege: Siege, slack: Thousands) {
   set_time_limit(120s)
   outlast(siege, slack)
+}
+
+test "it outlasts them nearer and further apart" (
+  siege: Siege,
+  slack: Thousands?,
+  least: Dozens,
+  extra: Dozens,
+) {
+  set_time_limit(120s)
+  outlast(siege, slack, ticks(1 + least, 1 + least + extra))
 }
 
 test "the longest stream outlasts the worst siege, whatever the liar does" {

@@ -1,7 +1,8 @@
 // What the nodes assume about time. If it's wrong, they send more than they need to, but no entry
 // is lost.
-import ./clusters { Clusters }
-import ./latency { peer_latency, usual_latency }
+import ./clusters { Clusters, Positive }
+import ./latency { Latency, peer_latency, usual_latency }
+import ./report { window }
 
 pub type Tick = Size
 
@@ -9,16 +10,23 @@ pub const last_tick: Tick = 1 << 56
 
 pub type Distance = between_clusters | inside_cluster
 
-// How long after an attempt begins a gap may only mean that the entry is still on its way.
-pub fn patience(clusters: Clusters) -> Int {
-  crossing = usual_latency
-  round_trip = 2 * crossing.slowest + peer_latency.slowest
+// How long after an attempt begins a gap may only mean that the entry is still on its way. That's
+// the usual wait, unless the clusters are so far apart that it could resend what was never lost.
+pub fn patience(clusters: Clusters, latency: Latency, entries: Size, rate: Positive) -> Int {
+  usual = round_trip(usual_latency) + clusters.senders + usual_latency.spread()
 
-  // Each receiver reports to one sender at a time, so the sender whose turn it is may learn of its
-  // turn this much later than another does.
-  skew = clusters.senders + crossing.slowest - crossing.fastest
-  round_trip + skew
+  // Each receiver reports to one sender at a time, so one sender may hear of progress this much
+  // later than another does. If entries queue, it puts them in flight that much later too.
+  rounds = clusters.senders - 1
+  may_queue = entries > window and window / rate < round_trip(latency) + rounds
+  skew = if may_queue and clusters.senders > 1 { rounds + latency.spread() } else { 0 }
+
+  // A receiver last reports a gap on the tick before the entry reaches it.
+  max(usual, round_trip(latency) - 1 + skew)
 }
+
+// The longest that it takes for an entry to cross and be shared, and for a report to come back.
+fn round_trip(latency: Latency) -> Int { 2 * latency.slowest + peer_latency.slowest }
 
 // How often a receiver asks a peer to fill its gaps. This leaves time for the last answer to come.
 pub const repair_interval = 2 * peer_latency.slowest
