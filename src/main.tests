@@ -490,3 +490,36 @@ test "a stalled run reports its detours too" with scenarios {
     expect run_command(arguments) == CommandResult { exit_code: 1, stdout: expected }
   })
 }
+
+test "a wrong latency exits with 2, and is named" with scenarios {
+  with_tool(() => {
+    for latency in ["0..4", "6..3", "5..", "1001", "-3", "far", ""] {
+      outcome = run_command("--latency {latency}".trim())
+      expect outcome.exit_code == 2 and outcome.stdout.is_empty()
+      expect outcome.stderr.contains("--latency")
+    }
+  })
+}
+
+test "the help gives an example of a latency" with scenarios {
+  with_tool(() => {
+    expect run_command("--help").stdout.contains("as in --latency 40..60")
+  })
+}
+
+test "asking for the usual latency changes nothing" with scenarios {
+  arguments =
+    "--entries 400 --rate 50 --loss 10 --cut s0 --liar r1:erratic --detour 99 --follow 300"
+  with_tool(() => {
+    outcome = run_command(arguments)
+    expect outcome.exit_code == 0 and run_command("{arguments} --latency 3..6") == outcome
+  })
+}
+
+test "far apart, each entry still crosses once, and no link is avoided" with scenarios {
+  with_tool(() => {
+    outcome = run_command("--latency 50 --detour 2000")
+    expect outcome.exit_code == 0 and outcome.stdout.contains("\nLinks avoided: none\n")
+    expect outcome.stdout.contains("copies between clusters               1,000      16,000\n")
+  })
+}

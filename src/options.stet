@@ -3,6 +3,7 @@ import cli
 import ./clusters { Clusters, Node, Positive, can_outvote }
 import ./cut { Cut }
 import ./detour { TrialPeriod }
+import ./latency { Latency, usual_latency }
 import ./liar { Liar }
 import ./network { Percent }
 import ./scenario { Scenario }
@@ -15,7 +16,9 @@ pub data Options {
   max_liars: Positive = 1,  // how many lying receivers the senders allow for
   entries: Size = 1000,     // address changes to pass on
   rate: Positive = 4,       // entries that the county commits on each tick
-  loss: Percent = 0,        // the share of messages that every link loses
+  // ticks that a message takes between the clusters, from 1 to 1000, as in --latency 40..60 or 5
+  latency: Latency = usual_latency,
+  loss: Percent = 0,  // the share of messages that every link loses
   // break a link (s0-r1) or isolate a node (s0), for good or for some ticks (s0@10..50)
   cuts: List<Cut>,
   liars: List<Liar>,  // make a receiver boast, deny, forge, be mute or be erratic, as in r2:boast
@@ -27,6 +30,7 @@ pub data Options {
 }
 
 pub Options is cli.Cli {
+  latency as "--latency A..B",
   loss as "--loss PERCENT",
   cuts as "--cut LINK",
   liars as "--liar RECEIVER:LIE",
@@ -41,7 +45,7 @@ pub fn Options.scenario(self) -> Scenario {
       and (result.clusters.max_liars, result.liars) == (@max_liars, @liars)
       and (result.entries, result.rate, result.seed) == (@entries, @rate, @seed)
       and (result.loss, result.cuts, result.give_up) == (@loss, @cuts, @give_up)
-      and result.trial_period == @detour
+      and (result.trial_period, result.latency) == (@detour, @latency)
   }
 
   Options { senders, receivers, max_liars, entries, rate, loss, cuts, liars, seed, give_up, .. } =
@@ -68,7 +72,19 @@ pub fn Options.scenario(self) -> Scenario {
   }
 
   trial_period = @detour.map(period => check_trial_period(clusters, period))
-  scenario = Scenario { clusters, entries, rate, seed, loss, cuts, liars, give_up, trial_period }
+  scenario = Scenario {
+    clusters,
+    entries,
+    rate,
+    seed,
+    latency: @latency,
+    loss,
+    cuts,
+    liars,
+    give_up,
+    trial_period,
+  }
+
   check_has_witness(scenario)
   scenario
 }
