@@ -523,3 +523,284 @@ test "far apart, each entry still crosses once, and no link is avoided" with sce
     expect outcome.stdout.contains("copies between clusters               1,000      16,000\n")
   })
 }
+
+test "the clusters can be further apart" with scenarios {
+  arguments = "--latency 9..10"
+  expected = """
+    Complete after 272 ticks.
+    Entries delivered (confirmed by at least 2 receivers): 1,000 of 1,000
+
+    s0  discarded 1,000, keeps 0
+    s1  discarded 1,000, keeps 0
+    s2  discarded 1,000, keeps 0
+    s3  discarded 1,000, keeps 0
+    r0  applied 1,000, has 443 on the register
+    r1  applied 1,000, has 443 on the register
+    r2  applied 1,000, has 443 on the register
+    r3  applied 1,000, has 443 on the register
+
+    Traffic               messages  lost    bytes
+    between clusters         2,088     0  347,520
+      first sends            1,000     0  304,000
+      resends                    0     0        0
+      reports to senders     1,088     0   43,520
+    among receivers          3,272     0  922,880
+      shares                 3,000     0  912,000
+      repairs                    0     0        0
+      reports to peers         272     0   10,880
+
+    Compared                      this protocol  all to all
+    entries applied everywhere            1,000       1,000
+    copies between clusters               1,000      16,000
+    messages between clusters             2,088      16,000
+    bytes between clusters              347,520   4,864,000
+    bytes among receivers               922,880           0
+    delay in ticks, mean / worst      11.7 / 12    9.4 / 10
+
+    """
+  with_tool(() => {
+    expect run_command(arguments) == CommandResult { stdout: expected }
+  })
+}
+
+test "clusters that are nearer keep the usual wait before a resend" with scenarios {
+  arguments = "--latency 1..2 --entries 1 --cut s0 --follow 0"
+  expected = """
+    tick 0: the county commits entry 0: resident 352 moves to 105 Canal Street
+    tick 0: s0 sends it to r0 (lost)
+    tick 23: s1 resends it to r1 (due at 24)
+    tick 24: r1 applies it
+    tick 24: r1 shares it with r2 (due at 25)
+    tick 24: r1 shares it with r3 (due at 25)
+    tick 24: r1 shares it with r0 (due at 25)
+    tick 25: r2 applies it
+    tick 25: r3 applies it
+    tick 25: r0 applies it
+    tick 27: s1 has a quorum, and discards it
+    tick 27: s2 has a quorum, and discards it
+    tick 27: s3 has a quorum, and discards it
+
+    Complete after 28 ticks.
+    Entries delivered (confirmed by at least 2 receivers): 1 of 1
+
+    s0 (cut off)  discarded 0, keeps 1
+    s1            discarded 1, keeps 0
+    s2            discarded 1, keeps 0
+    s3            discarded 1, keeps 0
+    r0            applied 1, has 1 on the register
+    r1            applied 1, has 1 on the register
+    r2            applied 1, has 1 on the register
+    r3            applied 1, has 1 on the register
+
+    Traffic               messages  lost  bytes
+    between clusters           114    29  5,088
+      first sends                1     1    304
+      resends                    1     0    304
+      reports to senders       112    28  4,480
+    among receivers             31     0  2,032
+      shares                     3     0    912
+      repairs                    0     0      0
+      reports to peers          28     0  1,120
+
+    Compared                      this protocol  all to all
+    entries applied everywhere                1           1
+    copies between clusters                   2          16
+    messages between clusters               114          16
+    bytes between clusters                5,088       4,864
+    bytes among receivers                 2,032           0
+    delay in ticks, mean / worst      25.0 / 25     1.0 / 1
+
+    """
+  with_tool(() => {
+    expect run_command(arguments) == CommandResult { stdout: expected }
+  })
+}
+
+test "a fixed latency works with loss and repairs" with scenarios {
+  arguments = "--latency 5 --entries 300 --loss 10 --follow 4"
+  expected = """
+    tick 1: the county commits entry 4: resident 467 moves to 134 Canal Street
+    tick 1: s0 sends it to r1 (due at 6)
+    tick 6: r1 shares it with r2 (lost)
+    tick 6: r1 shares it with r3 (due at 8)
+    tick 6: r1 shares it with r0 (due at 7)
+    tick 14: r3 uses it to repair r2 (due at 15)
+    tick 28: r0 applies it
+    tick 30: r2 applies it
+    tick 30: r3 applies it
+    tick 35: s1 has a quorum, and discards it
+    tick 36: s2 has a quorum, and discards it
+    tick 36: r1 applies it
+    tick 37: s3 has a quorum, and discards it
+    tick 38: s0 has a quorum, and discards it
+
+    Complete after 128 ticks.
+    Entries delivered (confirmed by at least 2 receivers): 300 of 300
+
+    s0  discarded 300, keeps 0
+    s1  discarded 300, keeps 0
+    s2  discarded 300, keeps 0
+    s3  discarded 300, keeps 0
+    r0  applied 300, has 236 on the register
+    r1  applied 300, has 236 on the register
+    r2  applied 300, has 236 on the register
+    r3  applied 300, has 236 on the register
+
+    Traffic               messages  lost    bytes
+    between clusters           850    84  123,232
+      first sends              300    34   91,200
+      resends                   38     4   11,552
+      reports to senders       512    46   20,480
+    among receivers          1,130   114  309,728
+      shares                   900    94  273,600
+      repairs                  102     8   31,008
+      reports to peers         128    12    5,120
+
+    Compared                      this protocol  all to all
+    entries applied everywhere              300         300
+    copies between clusters                 338       4,800
+    messages between clusters               850       4,800
+    bytes between clusters              123,232   1,459,200
+    bytes among receivers               309,728           0
+    delay in ticks, mean / worst      40.2 / 53     5.0 / 5
+
+    """
+  with_tool(() => {
+    expect run_command(arguments) == CommandResult { stdout: expected }
+  })
+}
+
+test "latency works with liars and detours" with scenarios {
+  arguments = "--latency 2..4 --cut s0 --liar r2:boast --detour 500"
+  expected = """
+    Complete after 260 ticks.
+    Entries delivered (confirmed by at least 2 receivers): 1,000 of 1,000
+    Links avoided: s0, r2
+
+    s0 (cut off)      discarded 0, keeps 1,000, sent 64
+    s1                discarded 1,000, keeps 0, sent 467
+    s2                discarded 1,000, keeps 0, sent 332
+    s3                discarded 1,000, keeps 0, sent 269
+    r0                applied 1,000, has 443 on the register
+    r1                applied 1,000, has 443 on the register
+    r2 (liar: boast)  applied 1,000, has 443 on the register
+    r3                applied 1,000, has 443 on the register
+
+    Traffic               messages  lost    bytes
+    between clusters         2,172   324  385,728
+      first sends              992    64  301,568
+      resends                  140     0   42,560
+      reports to senders     1,040   260   41,600
+    among receivers          3,260     0  922,400
+      shares                 3,000     0  912,000
+      repairs                    0     0        0
+      reports to peers         260     0   10,400
+
+    Compared                      this protocol  all to all
+    entries applied everywhere            1,000       1,000
+    copies between clusters               1,132      16,000
+    messages between clusters             2,172      16,000
+    bytes between clusters              385,728   4,864,000
+    bytes among receivers               922,400           0
+    delay in ticks, mean / worst      19.6 / 54     3.2 / 4
+
+    """
+  with_tool(() => {
+    expect run_command(arguments) == CommandResult { stdout: expected }
+  })
+}
+
+test "a cut spares an entry that's already on its way" with scenarios {
+  arguments = "--latency 8 --entries 1 --cut s0-r0@1..100 --follow 0"
+  expected = """
+    tick 0: the county commits entry 0: resident 352 moves to 105 Canal Street
+    tick 0: s0 sends it to r0 (due at 8)
+    tick 8: r0 applies it
+    tick 8: r0 shares it with r1 (due at 9)
+    tick 8: r0 shares it with r2 (due at 9)
+    tick 8: r0 shares it with r3 (due at 10)
+    tick 9: r1 applies it
+    tick 9: r2 applies it
+    tick 10: r3 applies it
+    tick 18: s2 has a quorum, and discards it
+    tick 18: s3 has a quorum, and discards it
+    tick 18: s1 has a quorum, and discards it
+    tick 19: s0 has a quorum, and discards it
+
+    Complete after 20 ticks.
+    Entries delivered (confirmed by at least 2 receivers): 1 of 1
+
+    s0  discarded 1, keeps 0
+    s1  discarded 1, keeps 0
+    s2  discarded 1, keeps 0
+    s3  discarded 1, keeps 0
+    r0  applied 1, has 1 on the register
+    r1  applied 1, has 1 on the register
+    r2  applied 1, has 1 on the register
+    r3  applied 1, has 1 on the register
+
+    Traffic               messages  lost  bytes
+    between clusters            81     4  3,504
+      first sends                1     0    304
+      resends                    0     0      0
+      reports to senders        80     4  3,200
+    among receivers             23     0  1,712
+      shares                     3     0    912
+      repairs                    0     0      0
+      reports to peers          20     0    800
+
+    Compared                      this protocol  all to all
+    entries applied everywhere                1           1
+    copies between clusters                   1          16
+    messages between clusters                81          16
+    bytes between clusters                3,504       4,864
+    bytes among receivers                 1,712           0
+    delay in ticks, mean / worst      10.0 / 10     8.0 / 8
+
+    """
+  with_tool(() => {
+    expect run_command(arguments) == CommandResult { stdout: expected }
+  })
+}
+
+test "a run gives up though its entry is still on its way" with scenarios {
+  arguments = "--latency 1000 --entries 1 --give-up 500 --follow 0"
+  expected = """
+    tick 0: the county commits entry 0: resident 352 moves to 105 Canal Street
+    tick 0: s0 sends it to r0 (due at 1000)
+
+    Gave up after 500 ticks, with no progress for 500 ticks.
+    Entries delivered (confirmed by at least 2 receivers): 0 of 1
+
+    s0  discarded 0, keeps 1
+    s1  discarded 0, keeps 1
+    s2  discarded 0, keeps 1
+    s3  discarded 0, keeps 1
+    r0  applied 0, has 0 on the register
+    r1  applied 0, has 0 on the register
+    r2  applied 0, has 0 on the register
+    r3  applied 0, has 0 on the register
+
+    Traffic               messages  lost   bytes
+    between clusters         2,001     0  80,304
+      first sends                1     0     304
+      resends                    0     0       0
+      reports to senders     2,000     0  80,000
+    among receivers            500     0  20,000
+      shares                     0     0       0
+      repairs                    0     0       0
+      reports to peers         500     0  20,000
+
+    Compared                      this protocol     all to all
+    entries applied everywhere                0              1
+    copies between clusters                   1             16
+    messages between clusters             2,001             16
+    bytes between clusters               80,304          4,864
+    bytes among receivers                20,000              0
+    delay in ticks, mean / worst              -  1000.0 / 1000
+
+    """
+  with_tool(() => {
+    expect run_command(arguments) == CommandResult { exit_code: 1, stdout: expected }
+  })
+}
