@@ -2,6 +2,7 @@
 // no reports, so no sender ever learns what arrived.
 import ./coverage { Coverage }
 import ./message { Outgoing }
+import ./network { Network }
 import ./replica { Replica }
 import ./scenario { Scenario }
 import ./timing { Tick }
@@ -11,6 +12,13 @@ pub data Baseline { traffic: Traffic, coverage: Coverage }
 
 // It lasts at least as long as the run that it's compared with, so that it meets the same crashes.
 pub fn run(scenario: Scenario, min_ticks: Tick = 0) -> Baseline {
+  // Each copy has the scenario's latency, and none is left behind past its tick.
+  claim before Network.send(wire, _, _, tick) {
+    wire.latency == scenario.latency and wire.is_clear_before(tick)
+  }
+
+  claim before Network.take_arrivals(wire, tick) { wire.is_clear_before(tick) }
+
   var unsent = Deque.of(scenario.stream()), network = scenario.network()
   var replicas = List.filled(scenario.clusters.receivers, Replica.new())
   var coverage = Coverage {}, now = 0

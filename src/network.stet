@@ -21,14 +21,27 @@ pub type Network {
   by_arrival: Map<Tick, List<Envelope>>,
   pub readonly traffic: Traffic,
 }
+  claim every method { @latency == old @latency }
 
 // True if the envelope is on its way.
 pub spec fn Network.carries(self, envelope: Envelope) -> Bool {
   any _, due in @by_arrival { due.has(envelope) }
 }
 
+pub spec fn Network.due_at(self, tick: Tick) -> [Envelope] {
+  due = @by_arrival.get(tick) else return []
+  due
+}
+
+// True if no message is still waiting for an earlier tick.
+pub spec fn Network.is_clear_before(self, tick: Int) -> Bool {
+  every earlier: Tick { earlier >= tick or @due_at(earlier).is_empty() }
+}
+
 pub fn Network.new(latency: Latency, loss: Percent, cuts: [Cut], take rng: Rng) -> Network {
   claim every envelope: Envelope { not result.carries(envelope) }
+  claim every tick: Tick { result.due_at(tick).is_empty() }
+  claim result.latency == latency
 
   Network { latency, loss, cuts: copy cuts, rng, by_arrival: Map(), traffic: Traffic.new() }
 }
@@ -40,6 +53,30 @@ pub fn Network.send(edit self, from: Node, outgoing: Outgoing, now: Tick) -> ign
   claim every envelope: Envelope {
     @carries(envelope)
       == ((old self).carries(envelope) or (result is not none and envelope == sent))
+  }
+
+  // It's due once, at the tick that's returned, and no other message is moved.
+  claim every tick: Tick {
+    @due_at(tick)
+      == if result == tick { (old self).due_at(tick) + [sent] } else { (old self).due_at(tick) }
+  }
+
+  // The latency holds in both directions between the clusters, and nowhere else.
+  claim if result is some(tick) {
+    match (from, outgoing.to) {
+      (:sender(_), :receiver(_)) | (:receiver(_), :sender(_)) => {
+        @latency.fastest <= tick - now <= @latency.slowest
+      }
+      else => 1 <= tick - now <= 2
+    }
+  }
+
+  // Nothing is sent into a tick that has already begun.
+  claim if (old self).is_clear_before(now + 1) { @is_clear_before(now + 1) }
+
+  // Distance loses nothing.
+  claim if @loss == 0 {
+    (result is none) == @cuts.any(cut => cut.blocks(from, outgoing.to, now))
   }
 
   Outgoing { to, message } = outgoing
@@ -60,6 +97,11 @@ pub fn Network.take_arrivals(edit self, now: Tick) -> List<Envelope> {
   claim every envelope: Envelope {
     if @carries(envelope) { (old self).carries(envelope) }
   }
+
+  // Just what's due now arrives, and the rest stays due when it was.
+  claim result == (old self).due_at(now) and @due_at(now).is_empty()
+  claim every tick: Tick { tick == now or @due_at(tick) == (old self).due_at(tick) }
+  claim if (old self).is_clear_before(now) { @is_clear_before(now + 1) }
 
   @by_arrival.swap_remove(now) else []
 }

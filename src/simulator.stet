@@ -37,6 +37,10 @@ pub type Simulator {
     sender.id == id and sender.backlog.tally.clusters == @scenario.clusters
   }
 
+  // The network has the latency that was asked for, and no message is left behind past its tick.
+  claim @network.latency == @scenario.latency
+  claim @network.is_clear_before(@now)
+
   claim @committed <= @stream.size
   claim every position, entry in @stream { entry.position == position and entry.is_genuine() }
 
@@ -78,6 +82,9 @@ pub type Simulator {
       receiver.replica.applied.is_prefix_of(@receivers[id].replica.applied)
     }
   }
+
+// True if all that was due by the current tick has been taken off the network.
+spec fn Simulator.has_drained_tick(self) -> Bool { @network.is_clear_before(@now + 1) }
 
 // A liar could confirm anything.
 spec fn Simulator.could_confirm(self, id: Size, progress: Size) -> Bool {
@@ -174,6 +181,7 @@ pub fn Simulator.new(scenario: Scenario, follow: Position? = none) -> Simulator 
 pub fn Simulator.run(edit self) -> Ending {
   claim never uses Sender.hear except [Simulator.deliver]
   claim never uses Network.send except [Simulator.send]
+  claim never uses Network.take_arrivals except [Simulator.step]
 
   // It takes more liars than the clusters allow for to lose an entry.
   claim if @scenario.has_few_liars() { result is not :betrayed(_) }
@@ -271,9 +279,13 @@ fn Simulator.work_done(self) -> Int {
 }
 
 fn Simulator.step(edit self) {
+  // No message arrives ahead of its tick.
+  claim before Network.take_arrivals(_, tick) { tick == old @now }
+
   @commit_due_entries()
   for envelope in @network.take_arrivals(@now) {
     invariant if (old self).has_lost_nothing() { @has_lost_nothing() }
+    invariant @has_drained_tick()
 
     before = @progress(envelope.to)
     @deliver(envelope)
@@ -283,8 +295,17 @@ fn Simulator.step(edit self) {
     if has_discarded and @progress(envelope.to) > @best_honest_progress() { break }
   }
 
-  for id in 0..@senders.size { @send(:sender(id), @senders[id].tick(@now)) }
-  for id in 0..@receivers.size { @send(:receiver(id), @receivers[id].tick(@now)) }
+  for id in 0..@senders.size {
+    invariant @has_drained_tick()
+
+    @send(:sender(id), @senders[id].tick(@now))
+  }
+
+  for id in 0..@receivers.size {
+    invariant @has_drained_tick()
+
+    @send(:receiver(id), @receivers[id].tick(@now))
+  }
 
   @coverage.observe(@scenario, @receivers.map(receiver => receiver.replica.applied.size), @now)
   @now += 1
@@ -317,6 +338,9 @@ fn Simulator.deliver(edit self, envelope: Envelope) {
     envelope.to == :sender(id) or @senders[id].backlog.discarded == sender.backlog.discarded
   }
 
+  // Replies are due at later ticks.
+  claim if (old self).has_drained_tick() { @has_drained_tick() }
+
   Envelope { from, to, message } = envelope
   before = @progress(to)
   replies = match to {
@@ -347,6 +371,10 @@ fn Simulator.send(edit self, from: Node, messages: [Outgoing]) {
     author == from
       and (messages.has(outgoing) or (from is :receiver(id) and (old @scenario).names_liar(id)))
   }
+
+  // Each one's time is counted from the current tick.
+  claim before Network.send(_, _, _, tick) { tick == old @now }
+  claim if (old self).has_drained_tick() { @has_drained_tick() }
 
   for truth in messages {
     var outgoing = truth

@@ -13,6 +13,13 @@ pub type Distance = between_clusters | inside_cluster
 // How long after an attempt begins a gap may only mean that the entry is still on its way. That's
 // the usual wait, unless the clusters are so far apart that it could resend what was never lost.
 pub fn patience(clusters: Clusters, latency: Latency, entries: Size, rate: Positive) -> Int {
+  // The usual wait is never shortened, and is kept at the usual latency and at any that's near it.
+  claim result >= clusters.senders + 17
+  claim if 3 * latency.slowest - latency.fastest <= 17 { result == clusters.senders + 17 }
+
+  // No entry is overdue before it could have crossed, been shared and been reported.
+  claim result > 2 * latency.slowest
+
   usual = round_trip(usual_latency) + clusters.senders + usual_latency.spread()
 
   // Each receiver reports to one sender at a time, so one sender may hear of progress this much
