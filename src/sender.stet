@@ -14,7 +14,7 @@ import ./timing { Tick }
 pub type Sender {
   clusters: Clusters,
   // How many ticks an attempt lasts before it can be overdue.
-  patience: Int,
+  pub readonly patience: Int,
   pub readonly id: Size,
   pub readonly backlog: Backlog,
   flights: List<Flight> = [],
@@ -69,6 +69,7 @@ pub fn Sender.new(
 ) -> Sender {
   require id < clusters.senders
   claim result.id == id and result.backlog.tally.clusters == clusters
+  claim result.patience == patience
   claim result.backlog.committed() == 0
   claim result.backlog.tally.confirmed.all(progress => progress == 0)
   claim result.detours?.period == trial_period

@@ -37,6 +37,12 @@ pub type Simulator {
     sender.id == id and sender.backlog.tally.clusters == @scenario.clusters
   }
 
+  // Every sender waits as long as the scenario's settings call for.
+  claim every sender in @senders {
+    sender.patience
+      == patience(@scenario.clusters, @scenario.latency, @scenario.entries, @scenario.rate)
+  }
+
   // The network has the latency that was asked for, and no message is left behind past its tick.
   claim @network.latency == @scenario.latency
   claim @network.is_clear_before(@now)
