@@ -2,12 +2,12 @@
 
 ## Open questions
 - **May a sender wait longer before a resend when the clusters are far apart?** The ticket for
-  `--latency` keeps the usual timing, but also says that distance isn't a fault. With the usual wait,
-  `tell --latency 50` resends 3,920 times though nothing is lost, and with `--detour` avoids every
-  link. That breaks rules 6 and 9, which the ticket doesn't name. So they win, and the wait grows
-  for just the settings at which it could be too short (see "Rules of `--latency`"). A sender can't
-  tell a slow entry from a lost one, so it waits as long in runs with faults. If the needless resends
-  are what you want to see, rules 6 and 9 need an exception for distance.
+  `--latency` keeps the usual timing, but also says that distance isn't a fault. With the usual
+  wait, `tell --latency 50` resends 3,920 times though nothing is lost, and with `--detour` avoids
+  every link. That breaks rules 6 and 9, which the ticket doesn't name. So they win, and the wait
+  grows for just the settings at which it could be too short (see "Rules of `--latency`"). A sender
+  can't tell a slow entry from a lost one, so it waits as long in runs with faults. If the needless
+  resends are what you want to see, rules 6 and 9 need an exception for distance.
 
 ## What must always hold
 1. An entry counts as delivered only when more receivers confirm it than could be lying.
@@ -86,13 +86,13 @@ a *lap* is senders × receivers.
 - An entry's attempts keep their order of links, counted from 0. One that's numbered less than a lap
   is skipped, with no wait, if the sender avoids its link at that moment. Later ones never are.
 - The first attempt that isn't skipped is the entry's first send, in the traffic table and in
-  `--follow`. Those after it are resends, with the usual wait and quorum. So if the senders disagree,
-  an entry may have several first sends, or none.
-- An entry whose number modulo N is less than a lap is a *trial*: its attempt 0 is never skipped. Its
-  resends skip as usual, and it counts like any other entry.
+  `--follow`. Those after it are resends, with the same wait and quorum as any. So if the senders
+  disagree, an entry may have several first sends, or none.
+- An entry whose number modulo N is less than a lap is a *trial*: its attempt 0 is never skipped.
+  Its resends skip as usual, and it counts like any other entry.
 - N must be more than a lap. Any other N is refused with the least that's allowed.
 - However the run ends, each sender's row ends with its first sends and resends, lost or not. "Links
   avoided" has each link that's avoided at the end by any sender that the run still waits for. It
   names each sender whose links are all listed, then each such receiver, then the links that those
-  names don't cover, by sender and then receiver. Each group is in numeric order. Without `--detour`,
-  neither is printed.
+  names don't cover, by sender and then receiver. Each group is in numeric order. Without
+  `--detour`, neither is printed.

@@ -12,6 +12,7 @@ reports delivery, resends and traffic, beside a run in which everyone sends ever
     tmp/tell --liar r0:boast --liar r1:boast            # more liars than allowed for: UNSAFE
     tmp/tell --liar r0:boast --liar r1:boast --receivers 5 --max-liars 2   # safe again
     tmp/tell --entries 20000 --cut s0 --detour 2000     # the senders learn to go around s0
+    tmp/tell --latency 40..60                           # the clusters are a continent apart
     tmp/tell --help
 
 The second run ends with this. Far less crosses between the clusters, at the price of traffic among
@@ -43,6 +44,25 @@ if an entry was discarded that no honest receiver had applied.
    other, and repair each other's gaps.
 
 The nodes do no input or output. src/simulator.stet carries their messages over src/network.stet.
+
+## Distance
+
+With `--latency A..B`, each entry or report between the clusters takes from A to B ticks, in both
+protocols. A and B are from 1 to 1000, `--latency N` means `N..N`, and the default is `3..6`.
+Messages among the receivers always take 1 or 2 ticks. Far apart, entries queue behind the 256 that
+are in flight, which all to all doesn't have to wait for.
+
+| `tell` with | Mean delay in ticks | All to all's |
+|-|-:|-:|
+| `--latency 1` | 3.0 | 1.0 |
+| nothing more | 7.3 | 4.5 |
+| `--latency 40..60` | 123.9 | 52.3 |
+| `--latency 1000` | 3840.2 | 1000.0 |
+
+Distance isn't a fault, so it causes no resends. A sender keeps its usual wait before a resend,
+which is 21 ticks with four senders, unless that could resend an entry that's merely on its way.
+With the other settings at their defaults, that's when B is 11 or more. It then waits for about a
+round trip (src/timing.stet). NOTES.md has the exact rule.
 
 ## Faults
 
@@ -91,13 +111,15 @@ a node's name stands for all of its links. NOTES.md has the exact rules.
   are. With s0 to s32 cut off, `tell --senders 100 --entries 100` gives up at tick 5,000, though it
   would complete at 6,644. A run with `--detour` may need more too: if only avoided links still
   work, an entry waits for its second lap of attempts.
-- All to all needs much memory when the clusters are wide and the rate is high.
-  `tell --senders 100 --receivers 100 --rate 1000` takes 2.9 GB.
+- So may distant clusters, as each resend waits for a round trip. With `--cut s0 --cut s1`,
+  `tell --latency 1000 --entries 1` gives up at tick 5,000, but completes with `--give-up 6000`.
+- All to all needs much memory when the clusters are wide, and the rate or the latency is high.
+  `tell --senders 100 --receivers 100` takes about 3 GB with `--rate 1000` or `--latency 1000`.
 
 ## What's proved, and what's tested
 
-The proofs hold for any cluster size, stream, seed, loss and cuts. They're about runs that don't
-panic or run out of memory, and they don't show that a run ends. That's only tested.
+The proofs hold for any cluster size, stream, seed, latency, loss and cuts. They're about runs that
+don't panic or run out of memory, and they don't show that a run ends. That's only tested.
 
 These are proved of whole runs, with the real nodes, network and liars (src/simulator.stet):
 - If at most `--max-liars` receivers lie, then at every moment an honest receiver has applied all
@@ -108,6 +130,11 @@ These are proved of whole runs, with the real nodes, network and liars (src/simu
   the simulated county make a certificate, and a copy is proved to fit no other entry.
 - The network alters no message and changes no author's name. A sender hears each report just as it
   arrived.
+- Each message between the clusters that isn't lost is due from A to B ticks after it's sent, and
+  each among the receivers after 1 or 2. It comes off the network at just that tick, if the run
+  lasts that long. All to all's network has the same latency, and leaves no copy behind past its
+  tick.
+- No sender's wait before a resend is shorter than the usual one, and at `3..6` it's the usual one.
 - A run ends as unsafe exactly if, at any moment, a sender has discarded an entry that no honest
   receiver has applied.
 - A run ends as complete only if every sender has discarded the whole stream and every honest
@@ -137,10 +164,12 @@ These are proved of each node, whatever messages it hears:
 These are only tested:
 - That every entry arrives in the end. Generated runs mix liars, crashed senders and receivers,
   outages, loss, and links that break for good, on streams of up to three windows, with and without
-  `--detour`. Other runs leave only avoided links, with senders that disagree about them.
+  `--detour`. Their latencies go up to 81, and a few runs with a crashed sender have 1000. Other
+  runs leave only avoided links, with senders that disagree about them.
 - That a sender waits long enough, so that each entry crosses just once if nothing goes wrong, or if
   liars only report false gaps. That every sender and link then really carries an even share.
-  That `--detour` changes no message in those runs.
+  That `--detour` changes no message in those runs. The wait is tested at latencies from 1 to 1000.
+- That each delay is equally likely, and that a run at `3..6` prints what it did before `--latency`.
 - That a missed entry counts for the link of its first send, and that a trial ends a detour around a
   link that has healed.
 - That each liar tells the lie that it's named for, and when a run gives up.
