@@ -128,17 +128,18 @@ These are proved of whole runs, with the real nodes, network and liars (src/simu
 - However many lie, each receiver has applied the start of what the county has committed, in order,
   with nothing altered, skipped, repeated or undone. There's no cryptography: the compiler lets only
   the simulated county make a certificate, and a copy is proved to fit no other entry.
-- The network alters no message and changes no author's name. A sender hears each report just as it
-  arrived.
+- The network alters no message and changes no author's name. Any report that a sender hears is just
+  as it arrived.
 - Each message between the clusters that isn't lost is due from A to B ticks after it's sent, and
   each among the receivers after 1 or 2. It comes off the network at just that tick, if the run
-  lasts that long. All to all's network has the same latency, and leaves no copy behind past its
-  tick.
-- No sender's wait before a resend is shorter than the usual one, and at `3..6` it's the usual one.
+  lasts that long. All to all's copies are due within the same A to B ticks, but that they all
+  arrive then is only tested.
+- Each sender's wait before a resend is set to at least senders + 17 ticks, and to just that at
+  `3..6`.
 - A run ends as unsafe exactly if, at any moment, a sender has discarded an entry that no honest
   receiver has applied.
 - A run ends as complete only if every sender has discarded the whole stream and every honest
-  receiver has applied it, apart from nodes that no message can reach any more.
+  receiver has applied it, apart from nodes that are cut off for good.
 
 These are proved of each node, whatever messages it hears:
 - An entry counts as delivered exactly when more receivers have confirmed it than could be lying,
@@ -162,18 +163,20 @@ These are proved of each node, whatever messages it hears:
   register has each resident's latest applied address.
 
 These are only tested:
+- That the simulator drives the nodes as it should. It has to tell each node the right time, pass
+  `--detour` on to the senders, send each message under its real author's name, and hand each one
+  that arrives to its node at once.
 - That every entry arrives in the end. Generated runs mix liars, crashed senders and receivers,
   outages, loss, and links that break for good, on streams of up to three windows, with and without
   `--detour`. Their latencies go up to 81, and a few runs with a crashed sender have 1000. Other
   runs leave only avoided links, with senders that disagree about them.
 - That a sender waits long enough, so that each entry crosses just once if nothing goes wrong, or if
-  liars only report false gaps. That every sender and link then really carries an even share.
-  That `--detour` changes no message in those runs. The wait is tested at latencies from 1 to 1000.
+  liars within `--max-liars` only report false gaps. That every sender and link then really carries
+  an even share. That `--detour` changes no message in those runs. The wait is tested at latencies
+  from 1 to 1000.
 - That each delay is equally likely, and that a run at `3..6` prints what it did before `--latency`.
 - That a missed entry counts for the link of its first send, and that a trial ends a detour around a
   link that has healed.
 - That each liar tells the lie that it's named for, and when a run gives up.
-- That the simulator gives the network each message under its real author's name, and hands it on
-  to the right receiver as it arrived.
 - Reading the command line, what's printed, which exit code goes with each ending, the counts and
   the comparison.
