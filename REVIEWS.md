@@ -54,3 +54,50 @@ within the documented limits, and nothing panicked.
 - The other limits in README.md happen as described. Two can still hurt. A liar and one crash can
   lose a delivered entry for good, and the report then says only that it gave up. And the default
   `--give-up` ends wide or distant runs that would have completed.
+
+## 2027-01-09, of c0568ad (the same code, where the review above didn't look)
+
+Two more bugs: one in the report of a run with a crash, and one of speed. No entry was lost or
+applied wrongly, and nothing panicked. The two bugs above are still open.
+
+### What was tried
+- 1,500 random runs at rule 5's weakest: one sender that reaches just a quorum, honest receivers
+  joined by little more than a tree, up to 4 liars or crashes, and up to 70% loss. With
+  `--give-up 100000`, all completed. Their counts add up, and `--follow` changes nothing else.
+- 1,500 small random runs, with every entry followed. Their stories give just the copies, losses,
+  delays and time of giving up that the report has, and nothing is sent across a cut.
+- 400 long runs with `--detour` and outages that heal. The resends stop, and no link stays avoided.
+- A crash at each tick around the end of 100 runs. That found bug 1.
+- Odd spellings of cuts, liars and numbers, extreme seeds, and a full or closed standard output.
+- Thousands of cuts, which found bug 2. Also 90% loss on 200,000 entries, 20,000 senders, and
+  detours on 30 nodes a side at 60% loss. Each of those three took under 20 s.
+
+### Bugs
+1. **A receiver that crashes just as the run ends is shown as cut off, but is still counted.**
+   - Input: `tell --cut r0-r3 --cut r1-r3 --cut r2-r3 --cut r3@5286..`.
+   - Right answer: NOTES.md has the ending and "applied everywhere" leave out the same nodes. If the
+     cut has begun, r3 is left out, and the run is complete with 1,000 applied everywhere, as with
+     `r3@5285..`. If it hasn't, r3 isn't shown as cut off, as with `r3@5287..`.
+   - What it did: it shows `r3 (cut off)` and every other node finished, yet gives up, exits with 1,
+     and has 0 entries applied everywhere.
+   - Complete runs do it too. `tell --cut r3@0..10 --cut r3@263..` shows r3 as cut off, but counts it
+     against all to all, which gets 0 entries though r0 to r2 have all 1,000.
+2. **A wide run with many broken links takes minutes.**
+   - Input, in bash, which parts half of the senders from half of the receivers for ten ticks:
+     `tell --senders 100 --receivers 100 --entries 5000 --cut=s{0..49}-r{0..49}@10..20`.
+   - Right answer: the same report, in seconds. The run takes 8 s with no cuts, and 11 s if those 50
+     senders are cut off whole, which loses more. There's no shorter way to ask for this partition.
+   - What it did: it took 2 minutes, though the cuts last for just 10 of its 1,265 ticks.
+   - With four nodes a side, 5,000 short outages of one link take 200,000 entries from 1 s to 13 s.
+
+### For the owner to decide
+- **A receiver that's left out can still set both protocols' delay.** `tell --cut r3` has mean delays
+  of 30.3 and 4.4. `tell --cut r3@0..1000 --cut r3@1000..` breaks the same links at the same ticks,
+  and has `875.5 / 1000` for both, though r0 to r2 had applied everything by tick 280. That follows
+  from waiting for a node until its last cut begins. But the comparison then says nothing of either
+  protocol, and NOTES.md also says that the delay leaves such a node out.
+- **An unsafe run goes on sending for the rest of its last tick,** though NOTES.md has it end "at the
+  very report". In `tell --liar r0:boast --liar r1:boast --follow 20`, s0 sends the entry after s1's
+  discard has ended the run, and the traffic table counts that copy.
+- **`--cut s0-s1` is accepted, and changes nothing,** since senders never talk to each other. So a
+  slip for `s0-r1` gives a run with no fault, and no warning.
