@@ -804,3 +804,89 @@ test "a run gives up though its entry is still on its way" with scenarios {
     expect run_command(arguments) == CommandResult { exit_code: 1, stdout: expected }
   })
 }
+
+test "all to all gets no credit for an entry that a counted receiver never got" with scenarios {
+  arguments = "--entries 1 --latency 1..1000 --cut r3@0..1 --cut r3@900.. --seed 2"
+  expected = """
+    Complete after 228 ticks.
+    Entries delivered (confirmed by at least 2 receivers): 1 of 1
+
+    s0  discarded 1, keeps 0
+    s1  discarded 1, keeps 0
+    s2  discarded 1, keeps 0
+    s3  discarded 1, keeps 0
+    r0  applied 1, has 1 on the register
+    r1  applied 1, has 1 on the register
+    r2  applied 1, has 1 on the register
+    r3  applied 1, has 1 on the register
+
+    Traffic               messages  lost   bytes
+    between clusters           913     1  36,784
+      first sends                1     0     304
+      resends                    0     0       0
+      reports to senders       912     1  36,480
+    among receivers            231     2  10,032
+      shares                     3     0     912
+      repairs                    0     0       0
+      reports to peers         228     2   9,120
+
+    Compared                      this protocol  all to all
+    entries applied everywhere                1           0
+    copies between clusters                   1          16
+    messages between clusters               913          16
+    bytes between clusters               36,784       4,864
+    bytes among receivers                10,032           0
+    delay in ticks, mean / worst    150.0 / 150           -
+
+    """
+  with_tool(() => {
+    expect run_command(arguments) == CommandResult { stdout: expected }
+  })
+}
+
+test "an unsafe run counts a receiver that only crashes later, in both columns" with scenarios {
+  arguments = "--entries 2000 --cut r3@300.. --liar r0:boast --liar r1:boast"
+  expected = """
+    UNSAFE after 6 ticks: entry 0 was discarded before any honest receiver applied it.
+    Entries delivered (confirmed by at least 2 receivers): 24 of 2,000
+
+    s0                discarded 0, keeps 24
+    s1                discarded 24, keeps 0
+    s2                discarded 0, keeps 24
+    s3                discarded 0, keeps 24
+    r0 (liar: boast)  applied 0, has 0 on the register
+    r1 (liar: boast)  applied 0, has 0 on the register
+    r2                applied 0, has 0 on the register
+    r3                applied 0, has 0 on the register
+
+    Traffic               messages  lost  bytes
+    between clusters            47     0  7,952
+      first sends               23     0  6,992
+      resends                    0     0      0
+      reports to senders        24     0    960
+    among receivers             14     0  2,144
+      shares                     6     0  1,824
+      repairs                    0     0      0
+      reports to peers           8     0    320
+
+    Compared                      this protocol  all to all
+    entries applied everywhere                0       1,200
+    copies between clusters                  23      32,000
+    messages between clusters                47      32,000
+    bytes between clusters                7,952   9,728,000
+    bytes among receivers                 2,144           0
+    delay in ticks, mean / worst              -     4.1 / 6
+
+    """
+  with_tool(() => {
+    expect run_command(arguments) == CommandResult { exit_code: 3, stdout: expected }
+  })
+}
+
+test "a stalled run counts a receiver that only crashes later, in both columns" with scenarios {
+  with_tool(() => {
+    outcome = run_command("--latency 1000 --give-up 500 --cut r3@0..10 --cut r3@600..")
+    expect outcome.exit_code == 1
+    expect outcome.stdout.contains("entries applied everywhere                0           0\n")
+  })
+}
