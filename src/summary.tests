@@ -1,6 +1,9 @@
+import random { Rng }
 import ./all_to_all
 import ./clusters { Positive }
 import ./cut { Cut }
+import ./liar { Liar, Lie }
+import ./message { Outgoing }
 import ./samples { calm }
 import ./scenario { Scenario }
 
@@ -23,6 +26,134 @@ test "a crash that would come after the run has ended changes nothing that's pri
   node: Node = if late.is_sender { :sender(late.id) } else { :receiver(late.id) }
   crash = Cut { node, from: end + 1 + late.after }
   expect outcome_of(Scenario { ..scenario, cuts: [crash] }) == (expected, end)
+}
+
+// A short run with outages, broken links, crashes, liars and loss, which may end in any way. Only
+// r4 never crashes or lies.
+fn trouble(edit rng: Rng) -> Scenario {
+  fastest = rng.between(1, 20)
+  var scenario = Scenario {
+    clusters: Clusters { senders: 2, receivers: 5, max_liars: 1 },
+    entries: rng.below(7),
+    rate: rng.between(1, 3),
+    seed: rng.below(1000),
+    latency: samples.ticks(fastest, fastest + rng.below(30)),
+    loss: 10 * rng.below(2),
+    give_up: rng.between(1, 150),
+  }
+
+  for id in 0..4 {
+    node = Node.receiver(id)
+    from = rng.below(60)
+    if rng.below(4) == 0 {
+      scenario.cuts.push(Cut { node, from: from / 20, healed: from + 1 })
+    }
+
+    if rng.below(4) == 0 { scenario.cuts.push(Cut { node, other: :receiver(id + 1) }) }
+    if rng.below(6) == 0 { scenario.cuts.push(Cut { node, from }) }
+    if rng.below(6) == 0 { scenario.cuts.push(Cut { node: :sender(id % 2), from }) }
+    if rng.below(4) == 0 {
+      scenario.liars.push(Liar { receiver: id, lie: Lie.all[rng.below(Lie.all.size)] })
+    }
+  }
+
+  scenario
+}
+
+// Some such runs, each as it's drawn, and then with a node crashing at each tick around its end.
+fn troubles(seed: Int) -> List<Scenario> {
+  var rng = random.new(seed), scenarios = List<Scenario>()
+  for _ in 0..8 {
+    plain = trouble(edit rng)
+    scenarios.push(plain)
+
+    end = outcome_of(plain).1
+    node: Node = if rng.below(4) == 0 { :sender(1) } else { :receiver(3) }
+    for from in max(end - 1, 0)..=end + 1 {
+      scenarios.push(Scenario { ..plain, cuts: plain.cuts + [Cut { node, from }] })
+    }
+  }
+
+  scenarios
+}
+
+// What follows is a slow model of the report, which shares no code with the measurements.
+
+fn is_counted(scenario: Scenario, node: Node, ticks_run: Size) -> Bool {
+  not scenario.liars.any(liar => node == :receiver(liar.receiver))
+    and not scenario.cuts.any(cut => cut == Cut { node, from: cut.from } and cut.from <= ticks_run)
+}
+
+// For each entry, the tick at which each node applied it, if it did.
+type History = List<Map<Node, Int>>
+
+// An entry is applied once its first copy has come, and the entry before it has been applied.
+fn history_of_all_to_all(scenario: Scenario) -> History {
+  var network = scenario.network(), history = History()
+  for position, entry in scenario.stream() {
+    var applied = Map<Node, Int>()
+    for id in 0..scenario.clusters.receivers {
+      outgoing = Outgoing { to: :receiver(id), message: :entry(entry, :first) }
+      var arrivals = List<Int>()
+      for sender in 0..scenario.clusters.senders {
+        arrival = network.send(:sender(sender), outgoing, position / scenario.rate) else continue
+        arrivals.push(arrival)
+      }
+
+      first_copy = arrivals.min() else continue
+      previous = if position == 0 {
+        0
+      } else {
+        history[position - 1].get(outgoing.to) else continue
+      }
+
+      applied[outgoing.to] = max(first_copy, previous)
+    }
+
+    history.push(applied)
+  }
+
+  history
+}
+
+// What a column should show as applied everywhere, and as the delay.
+fn column_for(scenario: Scenario, history: History, ticks_run: Size) -> (Text, Text) {
+  receivers = List.filled_by(scenario.clusters.receivers, id => Node.receiver(id))
+  counted = receivers.filter(node => is_counted(scenario, node, ticks_run))
+  var waits = List<Int>()
+  for position, applied in history {
+    times = counted.filter_map(node => applied.get(node))
+    if times.size == counted.size and times.max() is some(last) {
+      waits.push(last - position / scenario.rate)
+    }
+  }
+
+  worst = waits.max() else return ("0", "-")
+  ("{waits.size}", "{(F64(waits.sum()) / F64(waits.size)).to_fixed(1)} / {worst}")
+}
+
+// The cells of the report's row that begins with this.
+fn row(report: Str, start: Str) -> List<Text> {
+  line = report.lines().first_where(line => line.starts_with(start)) else panic("it has that row")
+  line.split_text("  ").filter(cell => not cell.is_blank()).map(cell => "{cell.trim()}")
+}
+
+fn column(report: Str, at: Size) -> (Text, Text) {
+  (row(report, "entries applied everywhere")[at], row(report, "delay in ticks")[at])
+}
+
+test "the rows and all to all's column count just the nodes that were counted at the end" (
+  seed: Int,
+) {
+  set_time_limit(120s)
+  for scenario in troubles(seed) {
+    (report, end) = outcome_of(scenario)
+    for node in [Node.sender(0), :sender(1)] + List.filled_by(5, id => Node.receiver(id)) {
+      expect (row(report, "{node} ")[0] == "{node}") == is_counted(scenario, node, end)
+    }
+
+    expect column(report, 2) == column_for(scenario, history_of_all_to_all(scenario), end)
+  }
 }
 
 fn named(senders: Positive, receivers: Positive, links: [(Size, Size)]) -> Text {
