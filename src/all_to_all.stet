@@ -10,8 +10,8 @@ import ./traffic { Traffic }
 
 pub data Baseline { traffic: Traffic, coverage: Coverage }
 
-// It lasts at least as long as the run that it's compared with, so that it meets the same crashes.
-pub fn run(scenario: Scenario, min_ticks: Tick = 0) -> Baseline {
+// It counts the receivers that the run which it's compared with counted when that `ended`.
+pub fn run(scenario: Scenario, ended: Tick = 0) -> Baseline {
   // Each copy has the scenario's latency, and none is left behind past its tick.
   claim before Network.send(wire, _, _, tick) {
     wire.latency == scenario.latency and wire.is_clear_before(tick)
@@ -22,7 +22,7 @@ pub fn run(scenario: Scenario, min_ticks: Tick = 0) -> Baseline {
   var unsent = Deque.of(scenario.stream()), network = scenario.network()
   var replicas = List.filled(scenario.clusters.receivers, Replica.new())
   var coverage = Coverage {}, now = 0
-  while now < min_ticks or not (unsent.is_empty() and network.is_quiet()) {
+  while not (unsent.is_empty() and network.is_quiet()) {
     while unsent.first() is some(entry) and scenario.commit_time(entry.position) <= now {
       for receiver in 0..scenario.clusters.receivers {
         outgoing = Outgoing { to: :receiver(receiver), message: :entry(entry, :first) }
@@ -38,7 +38,7 @@ pub fn run(scenario: Scenario, min_ticks: Tick = 0) -> Baseline {
       _ = replicas[id].accept(entry)
     }
 
-    coverage.observe(scenario, replicas.map(replica => replica.applied.size), now)
+    coverage.observe(scenario, replicas.map(replica => replica.applied.size), now, ended)
     now += 1
   }
 

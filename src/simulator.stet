@@ -313,7 +313,12 @@ fn Simulator.step(edit self) {
     @send(:receiver(id), @receivers[id].tick(@now))
   }
 
-  @coverage.observe(@scenario, @receivers.map(receiver => receiver.replica.applied.size), @now)
+  @coverage.observe(
+    @scenario,
+    @receivers.map(receiver => receiver.replica.applied.size),
+    @now,
+    @now,
+  )
   @now += 1
 }
 
