@@ -890,3 +890,86 @@ test "a stalled run counts a receiver that only crashes later, in both columns" 
     expect outcome.stdout.contains("entries applied everywhere                0           0\n")
   })
 }
+
+test "a stream that got through is complete, though every sender has crashed" with scenarios {
+  arguments = "--cut s0@252.. --cut s1@252.. --cut s2@252.. --cut s3@252.."
+  expected = """
+    Complete after 256 ticks.
+    Entries delivered (confirmed by at least 2 receivers): 977 of 1,000
+
+    s0 (cut off)  discarded 968, keeps 32
+    s1 (cut off)  discarded 977, keeps 23
+    s2 (cut off)  discarded 972, keeps 28
+    s3 (cut off)  discarded 972, keeps 28
+    r0            applied 1,000, has 443 on the register
+    r1            applied 1,000, has 443 on the register
+    r2            applied 1,000, has 443 on the register
+    r3            applied 1,000, has 443 on the register
+
+    Traffic               messages  lost    bytes
+    between clusters         2,024    16  344,960
+      first sends            1,000     0  304,000
+      resends                    0     0        0
+      reports to senders     1,024    16   40,960
+    among receivers          3,256     0  922,240
+      shares                 3,000     0  912,000
+      repairs                    0     0        0
+      reports to peers         256     0   10,240
+
+    Compared                      this protocol  all to all
+    entries applied everywhere            1,000       1,000
+    copies between clusters               1,000      16,000
+    messages between clusters             2,024      16,000
+    bytes between clusters              344,960   4,864,000
+    bytes among receivers               922,240           0
+    delay in ticks, mean / worst        7.3 / 8     4.5 / 6
+
+    """
+  with_tool(() => {
+    expect run_command(arguments) == CommandResult { stdout: expected }
+  })
+}
+
+test "a stream that didn't get through before its only sender crashed is stalled" with scenarios {
+  arguments = "--senders 1 --entries 2 --rate 1 --cut s0@1.. --give-up 100"
+  expected = """
+    Gave up after 108 ticks, with no progress for 100 ticks.
+    Entries delivered (confirmed by at least 2 receivers): 0 of 2
+
+    s0 (cut off)  discarded 0, keeps 2
+    r0            applied 1, has 1 on the register
+    r1            applied 1, has 1 on the register
+    r2            applied 1, has 1 on the register
+    r3            applied 1, has 1 on the register
+
+    Traffic               messages  lost   bytes
+    between clusters           434   429  17,888
+      first sends                2     1     608
+      resends                    0     0       0
+      reports to senders       432   428  17,280
+    among receivers            111     0   5,232
+      shares                     3     0     912
+      repairs                    0     0       0
+      reports to peers         108     0   4,320
+
+    Compared                      this protocol  all to all
+    entries applied everywhere                1           1
+    copies between clusters                   2           8
+    messages between clusters               434           8
+    bytes between clusters               17,888       2,432
+    bytes among receivers                 5,232           0
+    delay in ticks, mean / worst        7.0 / 7     6.0 / 6
+
+    """
+  with_tool(() => {
+    expect run_command(arguments) == CommandResult { exit_code: 1, stdout: expected }
+  })
+}
+
+test "a run completes as the last receiver that it waits for crashes, and doesn't give up"
+    with scenarios {
+  with_tool(() => {
+    outcome = run_command("--cut r0-r3 --cut r1-r3 --cut r2-r3 --cut r3@5286..")
+    expect outcome.exit_code == 0 and outcome.stdout.starts_with("Complete after 5,286 ticks.\n")
+  })
+}
