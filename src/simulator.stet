@@ -164,6 +164,17 @@ pub proof fn no_entry_is_lost(world: Simulator) {
   }
 }
 
+// True if every sender that's counted now has discarded the stream, and every such receiver has
+// applied it.
+spec fn Simulator.has_finished(self) -> Bool {
+  (every id, sender in @senders {
+    if @scenario.waits_for(:sender(id), @now) { sender.backlog.discarded == @stream.size }
+  })
+    and every id, receiver in @receivers {
+      if @scenario.waits_for(:receiver(id), @now) { receiver.replica.applied.size == @stream.size }
+    }
+}
+
 pub fn Simulator.new(scenario: Scenario, follow: Position? = none) -> Simulator {
   claim result.scenario == scenario and result.stream == scenario.stream()
   claim result.has_lost_nothing()
@@ -227,6 +238,10 @@ pub fn Simulator.run(edit self) -> Ending {
       @scenario.names_liar(id) or @scenario.is_out_of_reach(:receiver(id), @now)
     }
   }
+
+  // Once those nodes have all finished, it neither gives up nor runs for another tick.
+  claim if result is :stalled { not @has_finished() }
+  claim before Simulator.step(world) { not world.has_finished() }
 
   var idle_ticks = 0
   while not @is_complete() {
