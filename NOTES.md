@@ -45,6 +45,8 @@
   leaving out liars and nodes that one `--cut` has isolated for good. Until that cut begins, its
   node is waited for. "Applied everywhere" and the delay leave out the same nodes, in both
   protocols. A node that's stranded by several cut links is waited for, so that run stalls.
+- "Entries delivered" counts only what a quorum confirmed to a sender. If every sender has crashed,
+  a complete run may show fewer than the whole stream.
 - A run stalls after `--give-up` ticks in which no node applied or discarded anything, even if a cut
   would have healed later, or messages are still on their way. All to all never gives up.
 - A run ends as unsafe at the very report that makes a sender discard an entry too soon. The other

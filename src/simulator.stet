@@ -285,12 +285,12 @@ fn Simulator.best_honest_progress(self) -> Size {
 
 fn Simulator.is_complete(self) -> Bool {
   for id, sender in @senders {
-    if sender.backlog.discarded < @stream.size and @scenario.waits_for(:sender(id), @now) {
+    if sender.backlog.discarded != @stream.size and @scenario.waits_for(:sender(id), @now) {
       return false
     }
   }
 
-  @delivered() == @stream.size and @coverage.entries == @stream.size
+  @coverage.entries == @stream.size
 }
 
 // This grows whenever any node applies or discards an entry.
