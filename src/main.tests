@@ -973,3 +973,123 @@ test "a run completes as the last receiver that it waits for crashes, and doesn'
     expect outcome.exit_code == 0 and outcome.stdout.starts_with("Complete after 5,286 ticks.\n")
   })
 }
+
+test "a receiver that's left out doesn't set the delay, even before its crash" with scenarios {
+  arguments = "--cut r3@0..1000 --cut r3@1000.."
+  expected = """
+    Complete after 1,000 ticks.
+    Entries delivered (confirmed by at least 2 receivers): 1,000 of 1,000
+
+    s0            discarded 1,000, keeps 0
+    s1            discarded 1,000, keeps 0
+    s2            discarded 1,000, keeps 0
+    s3            discarded 1,000, keeps 0
+    r0            applied 1,000, has 443 on the register
+    r1            applied 1,000, has 443 on the register
+    r2            applied 1,000, has 443 on the register
+    r3 (cut off)  applied 0, has 0 on the register
+
+    Traffic               messages   lost    bytes
+    between clusters         5,250  1,250  540,000
+      first sends            1,000    250  304,000
+      resends                  250      0   76,000
+      reports to senders     4,000  1,000  160,000
+    among receivers          4,000  1,500  952,000
+      shares                 3,000  1,000  912,000
+      repairs                    0      0        0
+      reports to peers       1,000    500   40,000
+
+    Compared                      this protocol  all to all
+    entries applied everywhere            1,000       1,000
+    copies between clusters               1,250      16,000
+    messages between clusters             5,250      16,000
+    bytes between clusters              540,000   4,864,000
+    bytes among receivers               952,000           0
+    delay in ticks, mean / worst      30.3 / 34     4.4 / 6
+
+    """
+  with_tool(() => {
+    expect run_command(arguments) == CommandResult { stdout: expected }
+  })
+}
+
+test "a receiver that crashes as the run ends is left out of both columns" with scenarios {
+  arguments = "--cut r0-r3 --cut r1-r3 --cut r2-r3 --cut r3@5286.."
+  expected = """
+    Complete after 5,286 ticks.
+    Entries delivered (confirmed by at least 2 receivers): 1,000 of 1,000
+
+    s0            discarded 1,000, keeps 0
+    s1            discarded 1,000, keeps 0
+    s2            discarded 1,000, keeps 0
+    s3            discarded 1,000, keeps 0
+    r0            applied 1,000, has 443 on the register
+    r1            applied 1,000, has 443 on the register
+    r2            applied 1,000, has 443 on the register
+    r3 (cut off)  applied 0, has 0 on the register
+
+    Traffic               messages   lost      bytes
+    between clusters        22,394      0  1,225,760
+      first sends            1,000      0    304,000
+      resends                  250      0     76,000
+      reports to senders    21,144      0    845,760
+    among receivers          9,038  4,394  1,351,520
+      shares                 3,750  1,750  1,140,000
+      repairs                    0      0          0
+      reports to peers       5,288  2,644    211,520
+
+    Compared                      this protocol  all to all
+    entries applied everywhere            1,000       1,000
+    copies between clusters               1,250      16,000
+    messages between clusters            22,394      16,000
+    bytes between clusters            1,225,760   4,864,000
+    bytes among receivers             1,351,520           0
+    delay in ticks, mean / worst      30.0 / 34     4.4 / 6
+
+    """
+  with_tool(() => {
+    expect run_command(arguments) == CommandResult { stdout: expected }
+  })
+}
+
+test "receivers that crash at different times are left out, and a later one is counted"
+    with scenarios {
+  arguments = "--receivers 5 --cut r3@0..10 --cut r3@285.. --cut r4@20..60 --cut r4@100.."
+    + " --cut r0@9000.."
+  expected = """
+    Complete after 285 ticks.
+    Entries delivered (confirmed by at least 2 receivers): 1,000 of 1,000
+
+    s0            discarded 1,000, keeps 0
+    s1            discarded 1,000, keeps 0
+    s2            discarded 1,000, keeps 0
+    s3            discarded 1,000, keeps 0
+    r0            applied 1,000, has 443 on the register
+    r1            applied 1,000, has 443 on the register
+    r2            applied 1,000, has 443 on the register
+    r3 (cut off)  applied 1,000, has 443 on the register
+    r4 (cut off)  applied 378, has 280 on the register
+
+    Traffic               messages  lost      bytes
+    between clusters         2,601   403    414,504
+      first sends            1,000   160    304,000
+      resends                  176     8     53,504
+      reports to senders     1,425   235     57,000
+    among receivers          4,550   932  1,288,160
+      shares                 4,032   812  1,225,728
+      repairs                  158     0     48,032
+      reports to peers         360   120     14,400
+
+    Compared                      this protocol  all to all
+    entries applied everywhere            1,000       1,000
+    copies between clusters               1,176      20,000
+    messages between clusters             2,601      20,000
+    bytes between clusters              414,504   6,080,000
+    bytes among receivers             1,288,160           0
+    delay in ticks, mean / worst      28.6 / 55     4.4 / 6
+
+    """
+  with_tool(() => {
+    expect run_command(arguments) == CommandResult { stdout: expected }
+  })
+}
