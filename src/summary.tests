@@ -84,8 +84,25 @@ fn is_counted(scenario: Scenario, node: Node, ticks_run: Size) -> Bool {
     and not scenario.cuts.any(cut => cut == Cut { node, from: cut.from } and cut.from <= ticks_run)
 }
 
-// For each entry, the tick at which each node applied it, if it did.
+// For each entry, the tick at which each node applied or discarded it, if it did.
 type History = List<Map<Node, Int>>
+
+// Reads it from each entry's story.
+fn history_of_this_protocol(scenario: Scenario) -> History {
+  List.filled_by(scenario.entries, position => {
+    var world = Simulator.new(scenario, follow: position), done = Map<Node, Int>()
+    _ = world.run()
+    for line in world.story.text.lines() {
+      if line.ends_with("applies it") or line.ends_with("discards it") {
+        words = line.words().list()
+        node = Node.parse(words[2]) else panic("a node is named")
+        done[node] = words[1].trim_suffix(":").to_int() else panic("a tick is given")
+      }
+    }
+
+    done
+  })
+}
 
 // An entry is applied once its first copy has come, and the entry before it has been applied.
 fn history_of_all_to_all(scenario: Scenario) -> History {
@@ -142,16 +159,26 @@ fn column(report: Str, at: Size) -> (Text, Text) {
   (row(report, "entries applied everywhere")[at], row(report, "delay in ticks")[at])
 }
 
-test "the rows and all to all's column count just the nodes that were counted at the end" (
+test "the ending, the rows and both columns go by the nodes that are counted at the end" (
   seed: Int,
 ) {
   set_time_limit(120s)
+  nodes = [Node.sender(0), :sender(1)] + List.filled_by(5, id => Node.receiver(id))
   for scenario in troubles(seed) {
     (report, end) = outcome_of(scenario)
-    for node in [Node.sender(0), :sender(1)] + List.filled_by(5, id => Node.receiver(id)) {
+    for node in nodes {
       expect (row(report, "{node} ")[0] == "{node}") == is_counted(scenario, node, end)
     }
 
+    history = history_of_this_protocol(scenario)
+    for ticks_run in 0..=end {
+      counted = nodes.filter(node => is_counted(scenario, node, ticks_run))
+      has_finished =
+        history.all(done => counted.all(node => done.get(node) is some(tick) and tick < ticks_run))
+      expect has_finished == (ticks_run == end and report.starts_with("Complete"))
+    }
+
+    expect column(report, 1) == column_for(scenario, history, end)
     expect column(report, 2) == column_for(scenario, history_of_all_to_all(scenario), end)
   }
 }
