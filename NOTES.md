@@ -27,7 +27,12 @@
 9. When nothing goes wrong, or liars only report false gaps, `--detour` changes no message.
 10. Every message between the clusters that isn't lost arrives from A to B ticks after it was sent,
     in both protocols, where `--latency` is `A..B`.
-11. Without `--latency`, or with `3..6`, every run prints what it did before there was that option.
+11. Without `--latency`, or with `3..6`, every run prints what it did before there was that option,
+    except where the rules on who is counted (under "Other rules") now say otherwise.
+12. The ending, the rows and both columns of the comparison leave out the same nodes.
+13. An entry is applied everywhere exactly when every counted receiver has applied it, in that
+    column's protocol.
+14. A run never gives up once every counted node has finished, and never completes before.
 
 ## Other rules
 - How many receivers could be lying is a setting, which is 1 unless it's raised, and is never 0.
@@ -41,12 +46,17 @@
 - All to all holds every copy that's on its way. A run that can't get that memory prints no results.
 - There have to be more than twice as many receivers as could be lying, and at least one receiver
   that's honest and is never to be cut off for good. Other command lines are refused.
-- A run is complete when every receiver has applied the stream and every sender has discarded it,
-  leaving out liars and nodes that one `--cut` has isolated for good. Until that cut begins, its
-  node is waited for. "Applied everywhere" and the delay leave out the same nodes, in both
-  protocols. A node that's stranded by several cut links is waited for, so that run stalls.
+- After N ticks, a node is *left out* if it's a liar, or if one `--cut` isolates it for good from
+  tick N or earlier. Every other node is *counted*, and the run waits for it. So a node that's
+  stranded by several cut links is counted, and that run stalls.
+- A run completes at the first N at which every counted receiver has applied the stream and every
+  counted sender, if there is any, has discarded it. That comes before giving up.
 - "Entries delivered" counts only what a quorum confirmed to a sender. If every sender has crashed,
   a complete run may show fewer than the whole stream.
+- The receivers that are counted when this protocol's run ends, however it ends, decide "applied
+  everywhere" and the delay in both columns. An entry's delay runs from its commit until the last of
+  them applied it. A receiver that's left out plays no part in either, even before its crash. A
+  counted one does, even if it crashes later while all to all is still sending.
 - A run stalls after `--give-up` ticks in which no node applied or discarded anything, even if a cut
   would have healed later, or messages are still on their way. All to all never gives up.
 - A run ends as unsafe at the very report that makes a sender discard an entry too soon. The other

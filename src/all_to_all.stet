@@ -1,17 +1,15 @@
 // The protocol to compare with: every sender sends every entry to every receiver, once. There are
 // no reports, so no sender ever learns what arrived.
-import ./coverage { Coverage }
 import ./message { Outgoing }
 import ./network { Network }
 import ./replica { Replica }
 import ./scenario { Scenario }
-import ./timing { Tick }
+import ./timeline { Timeline }
 import ./traffic { Traffic }
 
-pub data Baseline { traffic: Traffic, coverage: Coverage }
+pub data Baseline { traffic: Traffic, timeline: Timeline }
 
-// It counts the receivers that the run which it's compared with counted when that `ended`.
-pub fn run(scenario: Scenario, ended: Tick = 0) -> Baseline {
+pub fn run(scenario: Scenario) -> Baseline {
   // Each copy has the scenario's latency, and none is left behind past its tick.
   claim before Network.send(wire, _, _, tick) {
     wire.latency == scenario.latency and wire.is_clear_before(tick)
@@ -21,7 +19,7 @@ pub fn run(scenario: Scenario, ended: Tick = 0) -> Baseline {
 
   var unsent = Deque.of(scenario.stream()), network = scenario.network()
   var replicas = List.filled(scenario.clusters.receivers, Replica.new())
-  var coverage = Coverage {}, now = 0
+  var timeline = Timeline.new(scenario.clusters.receivers), now = 0
   while not (unsent.is_empty() and network.is_quiet()) {
     while unsent.first() is some(entry) and scenario.commit_time(entry.position) <= now {
       for receiver in 0..scenario.clusters.receivers {
@@ -35,12 +33,11 @@ pub fn run(scenario: Scenario, ended: Tick = 0) -> Baseline {
     for envelope in network.take_arrivals(now) {
       (:receiver(id), :entry(entry, _)) =
         (envelope.to, envelope.message) else panic("only entries are sent, and only to receivers")
-      _ = replicas[id].accept(entry)
+      if replicas[id].accept(entry) is :new { timeline.record(id, replicas[id].applied.size, now) }
     }
 
-    coverage.observe(scenario, replicas.map(replica => replica.applied.size), now, ended)
     now += 1
   }
 
-  Baseline { traffic: network.traffic, coverage }
+  Baseline { traffic: network.traffic, timeline }
 }

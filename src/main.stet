@@ -22,7 +22,7 @@ fn main() -> u8 {
 
   var world = Simulator.new(scenario, options.follow)
   ending = world.run()
-  baseline = all_to_all.run(scenario, ended: world.now)
+  baseline = all_to_all.run(scenario)
   Console.print(summary.describe(world, ending, baseline).trim_end())
   exit_code(ending)
 }

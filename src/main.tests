@@ -135,7 +135,7 @@ test "both protocols leave out a receiver that crashes after all to all has fini
     with scenarios {
   with_tool(() => {
     outcome = run_command("--entries 8 --cut r3@0..100 --cut r3@60..")
-    expect outcome.exit_code == 0 and outcome.stdout.starts_with("Complete after 61 ticks.\n")
+    expect outcome.exit_code == 0 and outcome.stdout.starts_with("Complete after 60 ticks.\n")
     expect outcome.stdout.contains("r3 (cut off)  applied 0,")
     expect outcome.stdout.contains("entries applied everywhere                8           8\n")
   })

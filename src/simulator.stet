@@ -3,7 +3,6 @@ import random { Rng }
 import ./backlog { nothing_is_lost }
 import ./clusters { Node }
 import ./county { Entry, Position }
-import ./coverage { Coverage }
 import ./message { Message, Outgoing }
 import ./network { Envelope, Network }
 import ./receiver { Receiver }
@@ -11,6 +10,7 @@ import ./scenario { Scenario, few_lie }
 import ./sender { Sender }
 import ./story { Story }
 import ./tally { Truth }
+import ./timeline { Timeline }
 import ./timing { Tick, patience }
 
 pub type Ending =
@@ -25,7 +25,7 @@ pub type Simulator {
   pub readonly network: Network,
   pub readonly senders: List<Sender>,
   pub readonly receivers: List<Receiver>,
-  pub readonly coverage: Coverage = Coverage {},
+  pub readonly timeline: Timeline,
   pub readonly committed: Size = 0,
   pub readonly now: Tick = 0,
   pub readonly story: Story,
@@ -72,11 +72,10 @@ pub type Simulator {
     }
   }
 
-  // The coverage counts no entry that a receiver which the run waits for has yet to apply.
+  // The timeline has just the entries that each receiver has applied.
+  claim @timeline.applied_at.size == @receivers.size
   claim every id, receiver in @receivers {
-    if @scenario.waits_for(:receiver(id), @now) {
-      @coverage.entries <= receiver.replica.applied.size
-    }
+    @timeline.applied_at[id].size == receiver.replica.applied.size
   }
 
   claim every method { @scenario == old @scenario and @stream == old @stream }
@@ -190,6 +189,7 @@ pub fn Simulator.new(scenario: Scenario, follow: Position? = none) -> Simulator 
       id => Sender.new(clusters, wait, id, scenario.trial_period),
     ),
     receivers: List.filled_by(clusters.receivers, id => Receiver.new(clusters, id)),
+    timeline: Timeline.new(clusters.receivers),
     story: Story.new(follow),
     liars_rng: scenario.rng(:lies),
   }
@@ -284,13 +284,21 @@ fn Simulator.best_honest_progress(self) -> Size {
 }
 
 fn Simulator.is_complete(self) -> Bool {
+  claim result == @has_finished()
+
   for id, sender in @senders {
     if sender.backlog.discarded != @stream.size and @scenario.waits_for(:sender(id), @now) {
       return false
     }
   }
 
-  @coverage.entries == @stream.size
+  for id, receiver in @receivers {
+    if receiver.replica.applied.size != @stream.size and @scenario.waits_for(:receiver(id), @now) {
+      return false
+    }
+  }
+
+  true
 }
 
 // This grows whenever any node applies or discards an entry.
@@ -328,12 +336,6 @@ fn Simulator.step(edit self) {
     @send(:receiver(id), @receivers[id].tick(@now))
   }
 
-  @coverage.observe(
-    @scenario,
-    @receivers.map(receiver => receiver.replica.applied.size),
-    @now,
-    @now,
-  )
   @now += 1
 }
 
@@ -370,7 +372,11 @@ fn Simulator.deliver(edit self, envelope: Envelope) {
   Envelope { from, to, message } = envelope
   before = @progress(to)
   replies = match to {
-    :receiver(id) => @receivers[id].hear(from, message)
+    :receiver(id) => {
+      answers = @receivers[id].hear(from, message)
+      @timeline.record(id, @receivers[id].replica.applied.size, @now)
+      answers
+    }
     :sender(id) => {
       // A sender listens to nothing but the receivers' reports.
       (:receiver(author), :report(report)) = (from, message) else return

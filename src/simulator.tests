@@ -23,6 +23,8 @@ fn completed(scenario: Scenario) -> Simulator {
   world
 }
 
+fn Simulator.delays(self) -> List<Int> { @timeline.delays(@scenario, @now) }
+
 fn Simulator.sent(self, kind: Kind) -> Int { @network.traffic.count(kind).messages }
 
 test "when nothing goes wrong, each entry crosses once" {
@@ -89,7 +91,7 @@ test "senders that learn stop waiting for one that's cut off" {
   (rate, mean_delay) = each((4, "8.3"), (12, "11.4"))
   world = completed(Scenario { ..calm(20_000), rate, cuts: cuts("s0"), trial_period: 2000 })
   expect world.sent(:resend) == 104
-  expect (F64(world.coverage.total_delay) / 20_000.0).to_fixed(1) == mean_delay
+  expect (F64(world.delays().sum()) / 20_000.0).to_fixed(1) == mean_delay
 }
 
 test "the last entry is resent, though nothing follows to show the gap" {
@@ -386,7 +388,8 @@ fn outlast(siege: Siege, slack: Size? = none, latency: Latency = usual_latency) 
   give_up = plain.give_up * latency.slowest.ceil_div(usual_latency.slowest)
   scenario = Scenario { ..plain, trial_period, latency, give_up }
   var world = Simulator.new(scenario), latest_progress = 0
-  while min(world.coverage.entries, world.senders[survivor].backlog.discarded) < scenario.entries {
+  while world.senders[survivor].backlog.discarded < scenario.entries
+      or world.delays().size < scenario.entries {
     before = world.work_done()
     world.step()
     if world.work_done() > before { latest_progress = world.now }
@@ -452,7 +455,7 @@ test "entries arrive by a sender that avoids its only links, while the others di
   expect [0, 1].all(receiver => opinions[0].has(Route { sender: 0, receiver }))
   expect opinions[0] != opinions[1]
 
-  expect world.run() == :complete and world.coverage.entries == 2000
+  expect world.run() == :complete and world.delays().size == 2000
 }
 
 test "the stream resumes after the senders have come to avoid every link" {
@@ -464,7 +467,7 @@ test "the stream resumes after the senders have come to avoid every link" {
     world.step()
   }
 
-  expect world.run() == :complete and world.coverage.entries == 2000
+  expect world.run() == :complete and world.delays().size == 2000
 }
 
 test "a receiver that crashes as the only honest holder of an entry takes that entry with it" {

@@ -2,7 +2,6 @@
 import unicode
 import ./all_to_all { Baseline }
 import ./clusters { Clusters, Node }
-import ./coverage { Coverage }
 import ./rotation { Route }
 import ./simulator { Ending, Simulator }
 import ./timing { Distance }
@@ -133,28 +132,28 @@ fn count_row(title: Str, count: Count) -> List<Text> {
 }
 
 fn comparison(world: Simulator, baseline: Baseline) -> Text {
-  ours = measures(world.network.traffic, world.coverage)
-  theirs = measures(baseline.traffic, baseline.coverage)
+  ours = measures(world.network.traffic, world.timeline.delays(world.scenario, world.now))
+  theirs = measures(baseline.traffic, baseline.timeline.delays(world.scenario, world.now))
   var rows: List<List<Text>> = [["Compared", "this protocol", "all to all"]]
   for at, (title, value) in ours { rows.push([title, value, theirs[at].1]) }
   unicode.format_table(rows, [:left, :right, :right])
 }
 
-fn measures(traffic: Traffic, coverage: Coverage) -> List<(Text, Text)> {
+fn measures(traffic: Traffic, delays: [Int]) -> List<(Text, Text)> {
   copies = traffic.count(:first).messages + traffic.count(:resend).messages
   crossing = traffic.total(:between_clusters)
   [
-    ("entries applied everywhere", coverage.entries.with_commas()),
+    ("entries applied everywhere", delays.size.with_commas()),
     ("copies between clusters", copies.with_commas()),
     ("messages between clusters", crossing.messages.with_commas()),
     ("bytes between clusters", crossing.bytes.with_commas()),
     ("bytes among receivers", traffic.total(:inside_cluster).bytes.with_commas()),
-    ("delay in ticks, mean / worst", delays(coverage)),
+    ("delay in ticks, mean / worst", mean_and_worst(delays)),
   ]
 }
 
-fn delays(coverage: Coverage) -> Text {
-  if coverage.entries == 0 { return "-" }
-  mean = F64(coverage.total_delay) / F64(coverage.entries)
-  "{mean.to_fixed(1)} / {coverage.worst_delay}"
+fn mean_and_worst(delays: [Int]) -> Text {
+  worst = delays.max() else return "-"
+  mean = F64(delays.sum()) / F64(delays.size)
+  "{mean.to_fixed(1)} / {worst}"
 }

@@ -11,7 +11,7 @@ import ./scenario { Scenario }
 fn outcome_of(scenario: Scenario) -> (Text, Size) {
   var world = Simulator.new(scenario)
   ending = world.run()
-  (describe(world, ending, all_to_all.run(scenario, world.now)), world.now)
+  (describe(world, ending, all_to_all.run(scenario)), world.now)
 }
 
 type Dozens = Int where 0 <= it <= 40
