@@ -1093,3 +1093,44 @@ test "receivers that crash at different times are left out, and a later one is c
     expect run_command(arguments) == CommandResult { stdout: expected }
   })
 }
+
+test "cuts may overlap, meet, and name a link from either end" with scenarios {
+  arguments = "--entries 400 --loss 3 --cut s0-r1@10..40 --cut r1-s0@20..30 --cut s0-r1@40..45"
+    + " --cut s0@35..50 --cut r2-r1@5..25 --cut r1@22..28 --cut s3-r0@60.."
+    + " --cut s3-r0@0..70 --cut s1-r2@80..81"
+  expected = """
+    Complete after 147 ticks.
+    Entries delivered (confirmed by at least 2 receivers): 400 of 400
+
+    s0  discarded 400, keeps 0
+    s1  discarded 400, keeps 0
+    s2  discarded 400, keeps 0
+    s3  discarded 400, keeps 0
+    r0  applied 400, has 292 on the register
+    r1  applied 400, has 292 on the register
+    r2  applied 400, has 292 on the register
+    r3  applied 400, has 292 on the register
+
+    Traffic               messages  lost    bytes
+    between clusters         1,059   148  166,704
+      first sends              400    61  121,600
+      resends                   71    10   21,584
+      reports to senders       588    77   23,520
+    among receivers          1,436   101  397,472
+      shares                 1,200    84  364,800
+      repairs                   88     4   26,752
+      reports to peers         148    13    5,920
+
+    Compared                      this protocol  all to all
+    entries applied everywhere              400          88
+    copies between clusters                 471       6,400
+    messages between clusters             1,059       6,400
+    bytes between clusters              166,704   1,945,600
+    bytes among receivers               397,472           0
+    delay in ticks, mean / worst      61.7 / 99     4.7 / 6
+
+    """
+  with_tool(() => {
+    expect run_command(arguments) == CommandResult { stdout: expected }
+  })
+}
