@@ -2,7 +2,7 @@
 // its author.
 import random { Rng }
 import ./clusters { Node }
-import ./cut { Cut }
+import ./cut_index { CutIndex }
 import ./latency { Latency, peer_latency }
 import ./message { Message, Outgoing }
 import ./timing { Distance, Tick }
@@ -16,7 +16,7 @@ pub type Network {
   // Between the clusters.
   pub readonly latency: Latency,
   loss: Percent,
-  cuts: List<Cut>,
+  cuts: CutIndex,
   rng: Rng,
   by_arrival: Map<Tick, List<Envelope>>,
   pub readonly traffic: Traffic,
@@ -38,12 +38,12 @@ pub spec fn Network.is_clear_before(self, tick: Int) -> Bool {
   every earlier: Tick { earlier >= tick or @due_at(earlier).is_empty() }
 }
 
-pub fn Network.new(latency: Latency, loss: Percent, cuts: [Cut], take rng: Rng) -> Network {
+pub fn Network.new(latency: Latency, loss: Percent, take cuts: CutIndex, take rng: Rng) -> Network {
   claim every envelope: Envelope { not result.carries(envelope) }
   claim every tick: Tick { result.due_at(tick).is_empty() }
   claim result.latency == latency
 
-  Network { latency, loss, cuts: copy cuts, rng, by_arrival: Map(), traffic: Traffic.new() }
+  Network { latency, loss, cuts, rng, by_arrival: Map(), traffic: Traffic.new() }
 }
 
 // Returns when the message will arrive, or none if it's lost.
@@ -76,12 +76,12 @@ pub fn Network.send(edit self, from: Node, outgoing: Outgoing, now: Tick) -> ign
 
   // Distance loses nothing.
   claim if @loss == 0 {
-    (result is none) == @cuts.any(cut => cut.blocks(from, outgoing.to, now))
+    (result is none) == @cuts.all.any(cut => cut.blocks(from, outgoing.to, now))
   }
 
   Outgoing { to, message } = outgoing
   distance = distance_between(from, to)
-  is_lost = @cuts.any(cut => cut.blocks(from, to, now)) or @rng.below(100) < @loss
+  is_lost = @cuts.blocks(from, to, now) or @rng.below(100) < @loss
   @traffic.record(message, distance, is_lost)
   if is_lost { return none }
 

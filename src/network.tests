@@ -1,6 +1,6 @@
 import ./latency { usual_latency }
 import ./report { Report, window }
-import ./samples { stream, ticks }
+import ./samples { cuts, stream, ticks }
 import ./traffic { Count }
 
 // Sends 1,000 entries from s0 to r0 at tick 0. Returns their positions, in the order of arrival.
@@ -22,13 +22,13 @@ fn carry(edit network: Network) -> List<Size> {
 }
 
 test "a sound link delivers everything once, but out of order" {
-  var network = Network.new(usual_latency, 0, [], random.new(1))
+  var network = Network.new(usual_latency, 0, cuts(""), random.new(1))
   positions = carry(edit network)
   expect not positions.is_sorted() and positions.sorted() == List.filled_by(1000, n => n)
 }
 
 test "a lossy link loses about its share, and counts what it lost" {
-  var network = Network.new(usual_latency, 30, [], random.new(1))
+  var network = Network.new(usual_latency, 30, cuts(""), random.new(1))
   lost = 1000 - carry(edit network).size
   expect 250 < lost < 350
   expect network.traffic.total(:between_clusters) == Count { messages: 1000, lost, bytes: 304_000 }
@@ -36,13 +36,13 @@ test "a lossy link loses about its share, and counts what it lost" {
 }
 
 test "a cut link delivers nothing" {
-  var network = Network.new(usual_latency, 0, [Cut { node: :receiver(0) }], random.new(1))
+  var network = Network.new(usual_latency, 0, cuts("r0"), random.new(1))
   expect carry(edit network).is_empty()
 }
 
 // Sends the message at tick 7 this many times. Returns how many ticks each copy really took.
 fn delays_of(crossing: Latency, from: Node, outgoing: Outgoing, copies: Size) -> List<Int> {
-  var network = Network.new(crossing, 0, [], random.new(1))
+  var network = Network.new(crossing, 0, cuts(""), random.new(1))
   promised = List.filled_by(copies, _ => network.send(from, outgoing, 7) else 0)
   var delays = List<Int>()
   for now in 0..=1007 {

@@ -2,6 +2,7 @@
 import cli
 import ./clusters { Clusters, Node, Positive, can_outvote }
 import ./cut { Cut }
+import ./cut_index { CutIndex }
 import ./detour { TrialPeriod }
 import ./latency { Latency, usual_latency }
 import ./liar { Liar }
@@ -44,7 +45,7 @@ pub fn Options.scenario(self) -> Scenario {
     (result.clusters.senders, result.clusters.receivers) == (@senders, @receivers)
       and (result.clusters.max_liars, result.liars) == (@max_liars, @liars)
       and (result.entries, result.rate, result.seed) == (@entries, @rate, @seed)
-      and (result.loss, result.cuts, result.give_up) == (@loss, @cuts, @give_up)
+      and (result.loss, result.cuts.all, result.give_up) == (@loss, @cuts, @give_up)
       and (result.trial_period, result.latency) == (@detour, @latency)
   }
 
@@ -79,7 +80,7 @@ pub fn Options.scenario(self) -> Scenario {
     seed,
     latency: @latency,
     loss,
-    cuts,
+    cuts: CutIndex.new(cuts),
     liars,
     give_up,
     trial_period,

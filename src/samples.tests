@@ -3,6 +3,7 @@ import ./address { Address, Change, Resident }
 import ./clusters { Clusters }
 import ./county { County, Entry }
 import ./cut { Cut }
+import ./cut_index { CutIndex }
 import ./latency { Delay, Latency }
 import ./scenario { Scenario }
 
@@ -26,6 +27,6 @@ pub fn calm(entries: Size) -> Scenario {
 pub fn ticks(fastest: Delay, slowest: Delay) -> Latency { Latency { fastest, slowest } }
 
 // Reads cuts that are separated by spaces.
-pub fn cuts(text: Str) -> List<Cut> {
-  text.words().map(word => Cut.read(word) else panic("the test's cut is valid"))
+pub fn cuts(text: Str) -> CutIndex {
+  CutIndex.new(text.words().map(word => Cut.read(word) else panic("the test's cut is valid")))
 }

@@ -3,7 +3,7 @@ import random
 import ./address
 import ./clusters { Clusters, Node, Positive }
 import ./county { County, Entry, Position }
-import ./cut { Cut }
+import ./cut_index { CutIndex }
 import ./detour { TrialPeriod }
 import ./latency { Latency, usual_latency }
 import ./liar { Liar, Lie }
@@ -19,7 +19,7 @@ pub data Scenario {
   // How many ticks a message takes between the clusters.
   latency: Latency = usual_latency,
   loss: Percent = 0,
-  cuts: List<Cut> = [],
+  cuts: CutIndex = CutIndex.new([]),
   // There may be more of these than the clusters allow for, to show what goes wrong then.
   liars: List<Liar> = [],
   // How many ticks without progress end the run.
@@ -70,16 +70,16 @@ pub fn Scenario.is_honest(self, node: Node) -> Bool { @lie_of(node) is none }
 // True if every message to or from the node is lost, from this tick on.
 pub spec fn Scenario.is_out_of_reach(self, node: Node, now: Tick) -> Bool {
   every other: Node, later: Tick {
-    later < now or any cut in @cuts { cut.blocks(node, other, later) }
+    later < now or any cut in @cuts.all { cut.blocks(node, other, later) }
   }
 }
 
 // A run doesn't wait for a liar, or for a node once it's cut off for good, as if it had crashed.
 pub fn Scenario.waits_for(self, node: Node, now: Tick) -> Bool {
   claim result
-    == (not (node is :receiver(id) and @names_liar(id)) and every cut in @cuts {
+    == (not (node is :receiver(id) and @names_liar(id)) and every cut in @cuts.all {
       cut.node != node or cut.other is not none or cut.healed is not none or now < cut.from
     })
 
-  @is_honest(node) and not @cuts.any(cut => cut.has_isolated_for_good(node, now))
+  @is_honest(node) and not @cuts.has_isolated_for_good(node, now)
 }

@@ -1,5 +1,6 @@
 import ./clusters { Clusters }
 import ./cut { Cut }
+import ./cut_index { CutIndex }
 import ./detour { TrialPeriod }
 import ./latency { Latency, usual_latency }
 import ./liar { Liar, Lie }
@@ -229,7 +230,14 @@ test "the stream survives any mix of liars, crashed senders, outages and loss" (
   crashes = List.filled_by(storm.crashed_senders, id => Cut { node: :sender(id), from: 3 * id })
   outages = storm.outages.map(outage => outage.cut(clusters))
   Storm { entries, seed, loss, .. } = storm
-  _ = completed(Scenario { ..calm(entries), clusters, seed, loss, liars, cuts: crashes + outages })
+  _ = completed(Scenario {
+    ..calm(entries),
+    clusters,
+    seed,
+    loss,
+    liars,
+    cuts: CutIndex.new(crashes + outages),
+  })
 }
 
 // A run with sound links, in which any liars only report false gaps.
@@ -355,14 +363,14 @@ fn Siege.scenario(self) -> (Scenario, Size) {
   clusters = Clusters { senders: 1 + @spare_senders, receivers, max_liars }
   rate = if @is_committed_at_once { 3 * window } else { 4 }
   var scenario = Scenario { ..calm(window + @overflow), clusters, rate, seed: @seed, loss: @loss }
-  scenario.cuts = @outages.map(outage => outage.cut(clusters))
+  var broken = @outages.map(outage => outage.cut(clusters))
 
   var rng = random.new(@seed), ids = List.filled_by(receivers, id => id)
   rng.shuffle(edit ids)
   for at, fault in @faults {
     match fault {
       :lies(lie) => scenario.liars.push(Liar { receiver: ids[at], lie })
-      :crashes(from) => scenario.cuts.push(Cut { node: :receiver(ids[at]), from })
+      :crashes(from) => broken.push(Cut { node: :receiver(ids[at]), from })
     }
   }
 
@@ -373,9 +381,10 @@ fn Siege.scenario(self) -> (Scenario, Size) {
 
   for (a, b) in links_of(clusters) {
     if lifelines.has((a, b)) or lifelines.has((b, a)) or rng.below(100) >= @breakage { continue }
-    scenario.cuts.push(Cut { node: a, other: b, from: rng.below(40) })
+    broken.push(Cut { node: a, other: b, from: rng.below(40) })
   }
 
+  scenario.cuts = CutIndex.new(broken)
   (scenario, survivor)
 }
 

@@ -2,6 +2,7 @@ import random { Rng }
 import ./all_to_all
 import ./clusters { Positive }
 import ./cut { Cut }
+import ./cut_index { CutIndex }
 import ./liar { Liar, Lie }
 import ./message { Outgoing }
 import ./samples { calm }
@@ -25,7 +26,7 @@ test "a crash that would come after the run has ended changes nothing that's pri
   (expected, end) = outcome_of(scenario)
   node: Node = if late.is_sender { :sender(late.id) } else { :receiver(late.id) }
   crash = Cut { node, from: end + 1 + late.after }
-  expect outcome_of(Scenario { ..scenario, cuts: [crash] }) == (expected, end)
+  expect outcome_of(Scenario { ..scenario, cuts: CutIndex.new([crash]) }) == (expected, end)
 }
 
 // A short run with outages, broken links, crashes, liars and loss, which may end in any way. Only
@@ -42,21 +43,21 @@ fn trouble(edit rng: Rng) -> Scenario {
     give_up: rng.between(1, 150),
   }
 
+  var cuts = List<Cut>()
   for id in 0..4 {
     node = Node.receiver(id)
     from = rng.below(60)
-    if rng.below(4) == 0 {
-      scenario.cuts.push(Cut { node, from: from / 20, healed: from + 1 })
-    }
+    if rng.below(4) == 0 { cuts.push(Cut { node, from: from / 20, healed: from + 1 }) }
 
-    if rng.below(4) == 0 { scenario.cuts.push(Cut { node, other: :receiver(id + 1) }) }
-    if rng.below(6) == 0 { scenario.cuts.push(Cut { node, from }) }
-    if rng.below(6) == 0 { scenario.cuts.push(Cut { node: :sender(id % 2), from }) }
+    if rng.below(4) == 0 { cuts.push(Cut { node, other: :receiver(id + 1) }) }
+    if rng.below(6) == 0 { cuts.push(Cut { node, from }) }
+    if rng.below(6) == 0 { cuts.push(Cut { node: :sender(id % 2), from }) }
     if rng.below(4) == 0 {
       scenario.liars.push(Liar { receiver: id, lie: Lie.all[rng.below(Lie.all.size)] })
     }
   }
 
+  scenario.cuts = CutIndex.new(cuts)
   scenario
 }
 
@@ -70,7 +71,10 @@ fn troubles(seed: Int) -> List<Scenario> {
     end = outcome_of(plain).1
     node: Node = if rng.below(4) == 0 { :sender(1) } else { :receiver(3) }
     for from in max(end - 1, 0)..=end + 1 {
-      scenarios.push(Scenario { ..plain, cuts: plain.cuts + [Cut { node, from }] })
+      scenarios.push(Scenario {
+        ..plain,
+        cuts: CutIndex.new(plain.cuts.all + [Cut { node, from }]),
+      })
     }
   }
 
@@ -81,7 +85,9 @@ fn troubles(seed: Int) -> List<Scenario> {
 
 fn is_counted(scenario: Scenario, node: Node, ticks_run: Size) -> Bool {
   not scenario.liars.any(liar => node == :receiver(liar.receiver))
-    and not scenario.cuts.any(cut => cut == Cut { node, from: cut.from } and cut.from <= ticks_run)
+    and not scenario.cuts.all.any(
+      cut => cut == Cut { node, from: cut.from } and cut.from <= ticks_run
+    )
 }
 
 // For each entry, the tick at which each node applied or discarded it, if it did.

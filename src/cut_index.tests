@@ -1,0 +1,51 @@
+import ./samples { cuts }
+
+type Id = Int where 0 <= it <= 1
+type Early = Int where 0 <= it <= 9
+type Member = sender(Id) | receiver(Id)
+data Drawn { node: Member, other: Member?, from: Early, ticks: Early? }
+
+fn Member.node(self) -> Node {
+  match self {
+    :sender(id) => :sender(id)
+    :receiver(id) => :receiver(id)
+  }
+}
+
+fn Drawn.cut(self) -> Cut {
+  Cut {
+    node: @node.node(),
+    other: @other.map(other => other.node()),
+    from: @from,
+    healed: @ticks.map(ticks => @from + ticks),
+  }
+}
+
+test "the answers are those of the plain list, in any order and with any overlap" (
+  drawn: List<Drawn>,
+) {
+  list = drawn.map(one => one.cut())
+  filed = CutIndex.new(list)
+  nodes = [0, 1, 2].flat_map(id => [Node.sender(id), Node.receiver(id)])
+  for now in 0..20 {
+    for a in nodes {
+      for b in nodes {
+        expect filed.blocks(a, b, now) == list.any(cut => cut.blocks(a, b, now))
+      }
+
+      expect filed.has_isolated_for_good(a, now)
+        == list.any(cut => cut.has_isolated_for_good(a, now))
+    }
+  }
+}
+
+test "a cut that heals at the last possible tick isn't for good" {
+  expect not cuts("r0@0..{last_tick}").has_isolated_for_good(:receiver(0), last_tick)
+  expect cuts("r0@{last_tick}..").has_isolated_for_good(:receiver(0), last_tick)
+}
+
+test "a node is isolated for good only once that very cut has begun" {
+  filed = cuts("r3@1000.. r3@0..1000")
+  expect not filed.has_isolated_for_good(:receiver(3), 999)
+  expect filed.has_isolated_for_good(:receiver(3), 1000)
+}
