@@ -9,6 +9,25 @@ import ./timing { Tick, last_tick }
 data NodeCuts { whole: Outages, links: Map<Node, Outages> }
 
 pub type CutIndex { pub readonly all: List<Cut>, by_slot: List<NodeCuts> }
+  // Each cut is filed under its own node or link, and nothing else is.
+  claim every node: Node, other: Node?, first: Tick, last: Tick {
+    is_filed(@by_slot, node, other, first, last) == is_listed(@all, node, other, first, last)
+  }
+
+spec fn is_filed(by_slot: [NodeCuts], node: Node, other: Node?, first: Tick, last: Tick) -> Bool {
+  own = by_slot.get(slot(node)) else return false
+  far = other else return own.whole.have_one_spanning(first, last)
+  own.links.get(far) is some(link) and link.have_one_spanning(first, last)
+}
+
+spec fn is_listed(cuts: [Cut], node: Node, other: Node?, first: Tick, last: Tick) -> Bool {
+  any cut in cuts {
+    cut.node == node
+      and cut.other == other
+      and cut.from <= first
+      and not (cut.healed is some(tick) and tick <= last)
+  }
+}
 
 // The nodes are in a list and not a map, so that one with no cuts costs no hashing.
 fn slot(node: Node) -> Int {
@@ -19,8 +38,16 @@ fn slot(node: Node) -> Int {
 }
 
 pub fn CutIndex.new(all: [Cut]) -> CutIndex {
+  claim result.all == all
+
+  in_order = all.sorted_by(cut => cut.from)
   var by_slot = List<NodeCuts>()
-  for cut in all.sorted_by(cut => cut.from) {
+  for at, cut in in_order {
+    invariant every node: Node, other: Node?, first: Tick, last: Tick {
+      is_filed(by_slot, node, other, first, last)
+        == is_listed(in_order[..at], node, other, first, last)
+    }
+
     by_slot.grow_to(slot(cut.node) + 1, NodeCuts { whole: Outages.new(), links: Map() })
     edit own = by_slot[slot(cut.node)]
     if cut.other is some(other) {
@@ -34,6 +61,13 @@ pub fn CutIndex.new(all: [Cut]) -> CutIndex {
 }
 
 pub fn CutIndex.blocks(self, a: Node, b: Node, now: Tick) -> Bool {
+  claim result == @all.any(cut => cut.blocks(a, b, now))
+
+  // A cut that blocks the link is filed in one of these four places.
+  prove is_filed(@by_slot, a, none, now, now) == is_listed(@all, a, none, now, now)
+  prove is_filed(@by_slot, b, none, now, now) == is_listed(@all, b, none, now, now)
+  prove is_filed(@by_slot, a, b, now, now) == is_listed(@all, a, b, now, now)
+  prove is_filed(@by_slot, b, a, now, now) == is_listed(@all, b, a, now, now)
   @part(a, b, now) or @part(b, a, now)
 }
 
@@ -44,5 +78,10 @@ fn CutIndex.part(self, node: Node, other: Node, now: Tick) -> Bool {
 }
 
 pub fn CutIndex.has_isolated_for_good(self, node: Node, now: Tick) -> Bool {
+  claim result == @all.any(cut => cut.has_isolated_for_good(node, now))
+
+  // Only a cut that never heals lasts through the last tick.
+  prove is_filed(@by_slot, node, none, now, last_tick)
+    == is_listed(@all, node, none, now, last_tick)
   @by_slot.get(slot(node)) is some(own) and own.whole.span(now, last_tick)
 }
