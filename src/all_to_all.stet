@@ -7,9 +7,16 @@ import ./scenario { Scenario }
 import ./timeline { Timeline }
 import ./traffic { Traffic }
 
-pub data Baseline { traffic: Traffic, timeline: Timeline }
+pub type Baseline {
+  pub readonly traffic: Traffic,
+  pub readonly replicas: List<Replica>,
+  pub readonly timeline: Timeline,
+}
+  claim @timeline.matches(@replicas)
 
 pub fn run(scenario: Scenario) -> Baseline {
+  claim result.replicas.size == scenario.clusters.receivers
+
   // Each copy has the scenario's latency, and none is left behind past its tick.
   claim before Network.send(wire, _, _, tick) {
     wire.latency == scenario.latency and wire.is_clear_before(tick)
@@ -21,6 +28,8 @@ pub fn run(scenario: Scenario) -> Baseline {
   var replicas = List.filled(scenario.clusters.receivers, Replica.new())
   var timeline = Timeline.new(scenario.clusters.receivers), now = 0
   while not (unsent.is_empty() and network.is_quiet()) {
+    invariant timeline.matches(replicas)
+
     while unsent.first() is some(entry) and scenario.commit_time(entry.position) <= now {
       for receiver in 0..scenario.clusters.receivers {
         outgoing = Outgoing { to: :receiver(receiver), message: :entry(entry, :first) }
@@ -31,6 +40,8 @@ pub fn run(scenario: Scenario) -> Baseline {
     }
 
     for envelope in network.take_arrivals(now) {
+      invariant timeline.matches(replicas)
+
       (:receiver(id), :entry(entry, _)) =
         (envelope.to, envelope.message) else panic("only entries are sent, and only to receivers")
       if replicas[id].accept(entry) is :new { timeline.record(id, replicas[id].applied.size, now) }
@@ -39,5 +50,5 @@ pub fn run(scenario: Scenario) -> Baseline {
     now += 1
   }
 
-  Baseline { traffic: network.traffic, timeline }
+  Baseline { traffic: network.traffic, replicas, timeline }
 }

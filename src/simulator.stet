@@ -366,6 +366,9 @@ fn Simulator.deliver(edit self, envelope: Envelope) {
     envelope.to == :sender(id) or @senders[id].backlog.discarded == sender.backlog.discarded
   }
 
+  // What it applies is timed by the current tick.
+  claim before Timeline.record(_, _, _, tick) { tick == old @now }
+
   // Replies are due at later ticks.
   claim if (old self).has_drained_tick() { @has_drained_tick() }
 

@@ -3,11 +3,17 @@ import unicode
 import ./all_to_all { Baseline }
 import ./clusters { Clusters, Node }
 import ./rotation { Route }
+import ./scenario { Scenario }
 import ./simulator { Ending, Simulator }
 import ./timing { Distance }
 import ./traffic { Count, Kind, Traffic }
 
 pub fn describe(world: Simulator, ending: Ending, baseline: Baseline) -> Text {
+  // The rows and both columns leave out the nodes that the run left out when it ended.
+  claim before Scenario.waits_for(scenario, _, tick) {
+    scenario == world.scenario and tick == world.now
+  }
+
   sections = [
     world.story.text,
     verdict(world, ending),
@@ -131,9 +137,33 @@ fn count_row(title: Str, count: Count) -> List<Text> {
   [title, count.messages.with_commas(), count.lost.with_commas(), count.bytes.with_commas()]
 }
 
+// The delay of each entry that's applied everywhere, in this protocol and in all to all.
+fn compared_delays(world: Simulator, baseline: Baseline) -> (List<Int>, List<Int>) {
+  // An entry is applied everywhere exactly when every counted receiver has applied it.
+  claim every position in 0..world.scenario.entries {
+    (position < result.0.size) == every id, receiver in world.receivers {
+      if world.scenario.waits_for(:receiver(id), world.now) {
+        position < receiver.replica.applied.size
+      }
+    }
+  }
+
+  claim every position in 0..world.scenario.entries {
+    (position < result.1.size) == every id, replica in baseline.replicas {
+      if world.scenario.waits_for(:receiver(id), world.now) { position < replica.applied.size }
+    }
+  }
+
+  (
+    world.timeline.delays(world.scenario, world.now),
+    baseline.timeline.delays(world.scenario, world.now),
+  )
+}
+
 fn comparison(world: Simulator, baseline: Baseline) -> Text {
-  ours = measures(world.network.traffic, world.timeline.delays(world.scenario, world.now))
-  theirs = measures(baseline.traffic, baseline.timeline.delays(world.scenario, world.now))
+  (our_delays, their_delays) = compared_delays(world, baseline)
+  ours = measures(world.network.traffic, our_delays)
+  theirs = measures(baseline.traffic, their_delays)
   var rows: List<List<Text>> = [["Compared", "this protocol", "all to all"]]
   for at, (title, value) in ours { rows.push([title, value, theirs[at].1]) }
   unicode.format_table(rows, [:left, :right, :right])
