@@ -1,13 +1,7 @@
 # Notes
 
 ## Open questions
-- **May a sender wait longer before a resend when the clusters are far apart?** The ticket for
-  `--latency` keeps the usual timing, but also says that distance isn't a fault. With the usual
-  wait, `tell --latency 50` resends 3,920 times though nothing is lost, and with `--detour` avoids
-  every link. That breaks rules 6 and 9, which the ticket doesn't name. So they win, and the wait
-  grows for just the settings at which it could be too short (see "Rules of `--latency`"). A sender
-  can't tell a slow entry from a lost one, so it waits as long in runs with faults. If the needless
-  resends are what you want to see, rules 6 and 9 need an exception for distance.
+None.
 
 ## What must always hold
 1. An entry counts as delivered only when more receivers confirm it than could be lying.
@@ -24,7 +18,8 @@
    reported overdue by an honest receiver.
 8. A detour never strands an entry. Rule 5 holds even if only avoided links still work, or the
    senders disagree about them.
-9. When nothing goes wrong, or liars only report false gaps, `--detour` changes no message.
+9. When nothing goes wrong, or liars within `--max-liars` only report false gaps, `--detour` changes
+   no message.
 10. Every message between the clusters that isn't lost arrives from A to B ticks after it was sent,
     in both protocols, where `--latency` is `A..B`.
 11. Without `--latency`, or with `3..6`, every run prints what it did before there was that option,
@@ -60,7 +55,7 @@
 - A run stalls after `--give-up` ticks in which no node applied or discarded anything, even if a cut
   would have healed later, or messages are still on their way. All to all never gives up.
 - A run ends as unsafe at the very report that makes a sender discard an entry too soon. The other
-  messages that were due in that tick never arrive.
+  messages that were due in that tick never arrive, but the nodes still make that tick's sends.
 - A message takes 1 or 2 ticks among the receivers, whatever `--latency` is. A cut loses the
   messages that are sent while it lasts, and not those already on their way.
 - At most 256 entries are in flight. If the county commits faster than they're delivered, the rest
@@ -71,13 +66,15 @@
   receiver misses holds up all of that receiver's later ones.
 - A peer's request for repairs needs no quorum. So a liar can waste traffic among the receivers, up
   to 256 entries for each request.
-- Only memory limits the stream and the clusters. With four nodes a side, an entry takes about 600
+- Looking up cuts doesn't slow a run noticeably, even if there are thousands.
+- Only memory limits the stream and the clusters. With four nodes a side, an entry takes about 650
   bytes at the default rate. A run that can't get its memory exits with 102.
 
 ## Rules of `--latency A..B`
 - Each entry or report between the clusters takes from A to B ticks, with each equally likely. `N`
   means `N..N`, and the default is `3..6`. Anything but 1 ≤ A ≤ B ≤ 1000 is refused.
-- Distance isn't a fault, so rules 6 and 9 hold at any latency.
+- Distance isn't a fault, so rules 6 and 9 hold at any latency. A sender can't tell a slow entry
+  from a lost one, so it waits just as long in runs with faults.
 - An entry is overdue once an attempt is more than senders + 17 ticks old. That's the *usual wait*.
   It's never shortened, and is lengthened only if an honest report could come later than that about
   an entry that's merely on its way. The wait is then as long as such a report can take:
@@ -104,7 +101,7 @@ a *lap* is senders × receivers.
   Its resends skip as usual, and it counts like any other entry.
 - N must be more than a lap. Any other N is refused with the least that's allowed.
 - However the run ends, each sender's row ends with its first sends and resends, lost or not. "Links
-  avoided" has each link that's avoided at the end by any sender that the run still waits for. It
+  avoided" has each link that's avoided at the end by any sender that's still counted. It
   names each sender whose links are all listed, then each such receiver, then the links that those
   names don't cover, by sender and then receiver. Each group is in numeric order. Without
   `--detour`, neither is printed.

@@ -78,6 +78,16 @@ round trip (src/timing.stet). NOTES.md has the exact rule.
 | `--liar r2:mute` | r2 says nothing. |
 | `--liar r2:erratic` | r2 picks one of those, or the truth, for each message. |
 
+A node is *left out* if it's a liar, or once a single `--cut` has isolated it for good, and its row
+then says so. Every other node is *counted*. A run completes as soon as every counted receiver has
+applied the stream and every counted sender, if there is any, has discarded it. The receivers that
+are counted when it ends, however it ends, decide "applied everywhere" and the delay for both
+protocols (src/timeline.stet). An entry's delay runs from its commit until the last of them applied
+it.
+
+A run may have thousands of cuts, as they're looked up by link and by tick (src/cut_index.stet). In
+bash, `--cut=s{0..49}-r{0..49}@10..20` parts 50 senders from 50 receivers.
+
 ## Detours
 
 Senders don't usually learn that a node is dead, so each entry that falls to it waits for a resend.
@@ -138,8 +148,13 @@ These are proved of whole runs, with the real nodes, network and liars (src/simu
   `3..6`.
 - A run ends as unsafe exactly if, at any moment, a sender has discarded an entry that no honest
   receiver has applied.
-- A run ends as complete only if every sender has discarded the whole stream and every honest
-  receiver has applied it, apart from nodes that are cut off for good.
+- A run ends as complete only if every counted sender has discarded the whole stream and every
+  counted receiver has applied it. Once they all have, it neither gives up nor runs another tick.
+- In each protocol, an entry is measured as applied everywhere exactly when every receiver that's
+  counted at the end of this protocol's run has applied it. The timeline gives its delay as
+  running until the latest tick that it has for any of them. The report, with its rows, never asks
+  who is counted at any other tick.
+- The index of cuts gives the same answers as going through every `--cut` would.
 
 These are proved of each node, whatever messages it hears:
 - An entry counts as delivered exactly when more receivers have confirmed it than could be lying,
@@ -174,9 +189,14 @@ These are only tested:
   liars within `--max-liars` only report false gaps. That every sender and link then really carries
   an even share. That `--detour` changes no message in those runs. The wait is tested at latencies
   from 1 to 1000.
-- That each delay is equally likely, and that a run at `3..6` prints what it did before `--latency`.
+- That each delay is equally likely, and that a run at `3..6` prints what it did before `--latency`,
+  apart from the rules on who is counted.
 - That a missed entry counts for the link of its first send, and that a trial ends a detour around a
   link that has healed.
-- That each liar tells the lie that it's named for, and when a run gives up.
-- Reading the command line, what's printed, which exit code goes with each ending, the counts and
-  the comparison.
+- That each liar tells the lie that it's named for, and how long an unfinished run takes to give up.
+- That each entry is recorded at the tick when it's applied, and that the printed ending, row
+  labels, "applied everywhere" and delays are right. Generated runs with crashes around their last
+  tick are compared with a slow model.
+- That thousands of cuts take at most three times as long as none (test/cuts.sh).
+- Reading the command line, the rest of what's printed, which exit code goes with each ending, and
+  the counts of traffic.

@@ -74,7 +74,8 @@ pub spec fn Scenario.is_out_of_reach(self, node: Node, now: Tick) -> Bool {
   }
 }
 
-// A run doesn't wait for a liar, or for a node once it's cut off for good, as if it had crashed.
+// True if the node is counted after this many ticks. A run doesn't wait for a liar, or for a node
+// once it's cut off for good, as if it had crashed.
 pub fn Scenario.waits_for(self, node: Node, now: Tick) -> Bool {
   claim result
     == (not (node is :receiver(id) and @names_liar(id)) and every cut in @cuts.all {
