@@ -8,14 +8,20 @@ import ./timing { Tick, last_tick }
 // The cuts that name a node first: those of the whole node, and those of each of its links.
 data NodeCuts { whole: Outages, links: Map<Node, Outages> }
 
-pub type CutIndex { pub readonly all: List<Cut>, by_slot: List<NodeCuts> }
+pub type CutIndex { pub readonly all: List<Cut>, by_node: Map<Node, NodeCuts> }
   // Each cut is filed under its own node or link, and nothing else is.
   claim every node: Node, other: Node?, first: Tick, last: Tick {
-    is_filed(@by_slot, node, other, first, last) == is_listed(@all, node, other, first, last)
+    is_filed(@by_node, node, other, first, last) == is_listed(@all, node, other, first, last)
   }
 
-spec fn is_filed(by_slot: [NodeCuts], node: Node, other: Node?, first: Tick, last: Tick) -> Bool {
-  own = by_slot.get(slot(node)) else return false
+spec fn is_filed(
+  by_node: Map<Node, NodeCuts>,
+  node: Node,
+  other: Node?,
+  first: Tick,
+  last: Tick,
+) -> Bool {
+  own = by_node.get(node) else return false
   far = other else return own.whole.have_one_spanning(first, last)
   own.links.get(far) is some(link) and link.have_one_spanning(first, last)
 }
@@ -29,27 +35,18 @@ spec fn is_listed(cuts: [Cut], node: Node, other: Node?, first: Tick, last: Tick
   }
 }
 
-// The nodes are in a list and not a map, so that one with no cuts costs no hashing.
-fn slot(node: Node) -> Int {
-  match node {
-    :sender(id) => 2 * id
-    :receiver(id) => 2 * id + 1
-  }
-}
-
 pub fn CutIndex.new(all: [Cut]) -> CutIndex {
   claim result.all == all
 
   in_order = all.sorted_by(cut => cut.from)
-  var by_slot = List<NodeCuts>()
+  var by_node = Map<Node, NodeCuts>()
   for at, cut in in_order {
     invariant every node: Node, other: Node?, first: Tick, last: Tick {
-      is_filed(by_slot, node, other, first, last)
+      is_filed(by_node, node, other, first, last)
         == is_listed(in_order[..at], node, other, first, last)
     }
 
-    by_slot.grow_to(slot(cut.node) + 1, NodeCuts { whole: Outages.new(), links: Map() })
-    edit own = by_slot[slot(cut.node)]
+    edit own = by_node.get_or_insert(cut.node, NodeCuts { whole: Outages.new(), links: Map() })
     if cut.other is some(other) {
       own.links.get_or_insert(other, Outages.new()).add(cut.from, cut.healed)
     } else {
@@ -57,23 +54,23 @@ pub fn CutIndex.new(all: [Cut]) -> CutIndex {
     }
   }
 
-  CutIndex { all: copy all, by_slot }
+  CutIndex { all: copy all, by_node }
 }
 
 pub fn CutIndex.blocks(self, a: Node, b: Node, now: Tick) -> Bool {
   claim result == @all.any(cut => cut.blocks(a, b, now))
 
   // A cut that blocks the link is filed in one of these four places.
-  prove is_filed(@by_slot, a, none, now, now) == is_listed(@all, a, none, now, now)
-  prove is_filed(@by_slot, b, none, now, now) == is_listed(@all, b, none, now, now)
-  prove is_filed(@by_slot, a, b, now, now) == is_listed(@all, a, b, now, now)
-  prove is_filed(@by_slot, b, a, now, now) == is_listed(@all, b, a, now, now)
+  prove is_filed(@by_node, a, none, now, now) == is_listed(@all, a, none, now, now)
+  prove is_filed(@by_node, b, none, now, now) == is_listed(@all, b, none, now, now)
+  prove is_filed(@by_node, a, b, now, now) == is_listed(@all, a, b, now, now)
+  prove is_filed(@by_node, b, a, now, now) == is_listed(@all, b, a, now, now)
   @part(a, b, now) or @part(b, a, now)
 }
 
 // This only looks at the cuts that name `node` first.
 fn CutIndex.part(self, node: Node, other: Node, now: Tick) -> Bool {
-  own = @by_slot.get(slot(node)) else return false
+  own = @by_node.get(node) else return false
   own.whole.span(now, now) or (own.links.get(other) is some(link) and link.span(now, now))
 }
 
@@ -81,7 +78,7 @@ pub fn CutIndex.has_isolated_for_good(self, node: Node, now: Tick) -> Bool {
   claim result == @all.any(cut => cut.has_isolated_for_good(node, now))
 
   // Only a cut that never heals lasts through the last tick.
-  prove is_filed(@by_slot, node, none, now, last_tick)
+  prove is_filed(@by_node, node, none, now, last_tick)
     == is_listed(@all, node, none, now, last_tick)
-  @by_slot.get(slot(node)) is some(own) and own.whole.span(now, last_tick)
+  @by_node.get(node) is some(own) and own.whole.span(now, last_tick)
 }
