@@ -8,26 +8,28 @@ None.
 2. A lying receiver alone can never make a sender discard an entry: whatever is discarded, an
    honest receiver has applied.
 3. Honest receivers apply the county's entries in order, exactly once, and apply nothing else.
-4. A false report alone can never make a sender resend an entry.
+4. A false report alone can never make a sender resend an entry. Within `--max-liars`, false reports
+   alone never make it avoid a link either: each missed entry was reported overdue by an honest
+   receiver.
 5. Every entry reaches every honest receiver in the end, as long as one sender can talk to a quorum
    of honest receivers, and the honest receivers can reach each other. It also holds for the rest if
-   some receivers crash, as long as those and the liars together are at most `--max-liars`.
+   some receivers crash, as long as those and the liars together are at most `--max-liars`. A detour
+   never breaks it, even if only avoided links still work, or the senders disagree about them.
 6. When nothing goes wrong, each entry crosses between the clusters once, and the senders share
-   that work evenly.
-7. Within `--max-liars`, false reports alone never make a sender avoid a link: each missed entry was
-   reported overdue by an honest receiver.
-8. A detour never strands an entry. Rule 5 holds even if only avoided links still work, or the
-   senders disagree about them.
-9. When nothing goes wrong, or liars within `--max-liars` only report false gaps, `--detour` changes
-   no message.
-10. Every message between the clusters that isn't lost arrives from A to B ticks after it was sent,
-    in both protocols, where `--latency` is `A..B`.
-11. Without `--latency`, or with `3..6`, every run prints what it did before there was that option,
-    except where the rules on who is counted (under "Other rules") now say otherwise.
-12. The ending, the rows and both columns of the comparison leave out the same nodes.
-13. An entry is applied everywhere exactly when every counted receiver has applied it, in that
-    column's protocol.
-14. A run never gives up once every counted node has finished, and never completes before.
+   that work evenly. `--detour` changes no message then, or when liars within `--max-liars` only
+   report false gaps. All of this holds at any latency.
+7. Every message between the clusters that isn't lost arrives from A to B ticks after it was sent,
+   in both protocols, where `--latency` is `A..B`.
+8. The ending, the rows and both columns of the comparison all go by the same *counted* nodes.
+   - After N ticks, a node is *left out* if it's a liar, or if one `--cut` isolates it for good from
+     tick N or earlier. Every other node is counted, even one that's stranded by several cut links.
+   - A run completes at the first N at which every counted receiver has applied the stream and every
+     counted sender, if there is any, has discarded it. That comes before giving up.
+   - The report goes by who is counted when this protocol's run ends, however it ends. In each
+     column, an entry is *applied everywhere* exactly when all of those receivers have applied it in
+     that column's protocol, and its delay runs from its commit until the last of them did. So a
+     receiver that's left out plays no part even before its crash, and a counted one does even if it
+     crashes later, while all to all is still sending.
 
 ## Other rules
 - How many receivers could be lying is a setting, which is 1 unless it's raised, and is never 0.
@@ -41,17 +43,8 @@ None.
 - All to all holds every copy that's on its way. A run that can't get that memory prints no results.
 - There have to be more than twice as many receivers as could be lying, and at least one receiver
   that's honest and is never to be cut off for good. Other command lines are refused.
-- After N ticks, a node is *left out* if it's a liar, or if one `--cut` isolates it for good from
-  tick N or earlier. Every other node is *counted*, and the run waits for it. So a node that's
-  stranded by several cut links is counted, and that run stalls.
-- A run completes at the first N at which every counted receiver has applied the stream and every
-  counted sender, if there is any, has discarded it. That comes before giving up.
 - "Entries delivered" counts only what a quorum confirmed to a sender. If every sender has crashed,
   a complete run may show fewer than the whole stream.
-- The receivers that are counted when this protocol's run ends, however it ends, decide "applied
-  everywhere" and the delay in both columns. An entry's delay runs from its commit until the last of
-  them applied it. A receiver that's left out plays no part in either, even before its crash. A
-  counted one does, even if it crashes later while all to all is still sending.
 - A run stalls after `--give-up` ticks in which no node applied or discarded anything, even if a cut
   would have healed later, or messages are still on their way. All to all never gives up.
 - A run ends as unsafe at the very report that makes a sender discard an entry too soon. The other
@@ -73,8 +66,7 @@ None.
 ## Rules of `--latency A..B`
 - Each entry or report between the clusters takes from A to B ticks, with each equally likely. `N`
   means `N..N`, and the default is `3..6`. Anything but 1 ≤ A ≤ B ≤ 1000 is refused.
-- Distance isn't a fault, so rules 6 and 9 hold at any latency. A sender can't tell a slow entry
-  from a lost one, so it waits just as long in runs with faults.
+- A sender can't tell a slow entry from a lost one, so it waits just as long in runs with faults.
 - An entry is overdue once an attempt is more than senders + 17 ticks old. That's the *usual wait*.
   It's never shortened, and is lengthened only if an honest report could come later than that about
   an entry that's merely on its way. The wait is then as long as such a report can take:
