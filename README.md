@@ -117,6 +117,10 @@ a node's name stands for all of its links. NOTES.md has the exact rules.
   `tell --entries 1 --liar r1:boast --cut r0-r2@0..20 --cut r0-r3@0..20 --cut r0@20..`.
 - A receiver that can't reach its peers isn't caught up, even if every sender can reach it. So
   `tell --cut r0-r3 --cut r1-r3 --cut r2-r3` stalls with r3 having applied nothing.
+- A sender that can't hear a quorum stalls a run whose stream got through. In
+  `tell --receivers 3 --liar r0:mute --cut s0-r1`, every receiver applies every entry, but s0 hears
+  only from r2, and so it never discards one.
+- `--cut s0-s1` is accepted and does nothing, as senders never talk to each other.
 - Wide clusters may need a larger `--give-up`, as each resend waits longer the more senders there
   are. With s0 to s32 cut off, `tell --senders 100 --entries 100` gives up at tick 5,000, though it
   would complete at 6,644. A run with `--detour` may need more too: if only avoided links still
@@ -124,7 +128,9 @@ a node's name stands for all of its links. NOTES.md has the exact rules.
 - So may distant clusters, as each resend waits for a round trip. With `--cut s0 --cut s1`,
   `tell --latency 1000 --entries 1` gives up at tick 5,000, but completes with `--give-up 6000`.
 - All to all needs much memory when the clusters are wide, and the rate or the latency is high.
-  `tell --senders 100 --receivers 100` takes about 3 GB with `--rate 1000` or `--latency 1000`.
+  `tell --senders 100 --receivers 100` takes about 3 GB with `--rate 1000` or `--latency 1000`. Its
+  memory grows with the rate in narrow clusters too: `tell --entries 1000000 --rate 1000000` takes
+  over 5 GB.
 
 ## What's proved, and what's tested
 
