@@ -1,9 +1,15 @@
 // These tests run the real main on a simulated machine.
 import server/scenarios { CommandResult, run_command }
 
-fn with_tool(scene: fn()) { scenarios.run(main, autostart: false, scene) }
+with scenarios
 
-test "a run reports its delivery, its traffic and the comparison" with scenarios {
+fn tell(arguments: Str) -> CommandResult {
+  var outcome = CommandResult {}
+  scenarios.run(main, autostart: false, () => { outcome = run_command(arguments) })
+  outcome
+}
+
+test "a run reports its delivery, its traffic and the comparison" {
   expected = """
     Complete after 61 ticks.
     Entries delivered (confirmed by at least 2 receivers): 16 of 16
@@ -36,27 +42,20 @@ test "a run reports its delivery, its traffic and the comparison" with scenarios
     delay in ticks, mean / worst      44.8 / 53     4.9 / 6
 
     """
-  with_tool(() => {
-    expect run_command("--entries 16 --cut s0 --liar r2:forge")
-      == CommandResult { stdout: expected }
-  })
+  expect tell("--entries 16 --cut s0 --liar r2:forge") == CommandResult { stdout: expected }
 }
 
-test "a stalled run exits with 1" with scenarios {
-  with_tool(() => {
-    outcome = run_command("--entries 8 --loss 100 --give-up 30")
-    expect outcome.exit_code == 1
-    expect outcome.stdout.starts_with("Gave up after 30 ticks, with no progress for 30 ticks.\n")
-    expect outcome.stdout.contains("s3  discarded 0, keeps 8\n")
-  })
+test "a stalled run exits with 1" {
+  outcome = tell("--entries 8 --loss 100 --give-up 30")
+  expect outcome.exit_code == 1
+  expect outcome.stdout.starts_with("Gave up after 30 ticks, with no progress for 30 ticks.\n")
+  expect outcome.stdout.contains("s3  discarded 0, keeps 8\n")
 }
 
-test "a run with too many liars exits with 3" with scenarios {
-  with_tool(() => {
-    outcome = run_command("--entries 8 --liar r0:boast --liar r1:boast")
-    expect outcome.exit_code == 3
-    expect outcome.stdout.contains("entry 0 was discarded before any honest receiver applied it.")
-  })
+test "a run with too many liars exits with 3" {
+  outcome = tell("--entries 8 --liar r0:boast --liar r1:boast")
+  expect outcome.exit_code == 3
+  expect outcome.stdout.contains("entry 0 was discarded before any honest receiver applied it.")
 }
 
 table Mistake      | arguments: Str                              | message: Str {
@@ -78,17 +77,15 @@ table Mistake      | arguments: Str                              | message: Str 
   nobody_left      | "--cut r0 --cut r1 --cut r2 --liar r3:mute" | "every receiver is a liar or"
 }
 
-test "a wrong command line exits with 2" with scenarios {
-  with_tool(() => {
-    for mistake in Mistake.all {
-      outcome = run_command(mistake.arguments)
-      expect outcome.exit_code == 2 and outcome.stdout.is_empty()
-      expect outcome.stderr.contains(mistake.message)
-    }
-  })
+test "a wrong command line exits with 2" {
+  for mistake in Mistake.all {
+    outcome = tell(mistake.arguments)
+    expect outcome.exit_code == 2 and outcome.stdout.is_empty()
+    expect outcome.stderr.contains(mistake.message)
+  }
 }
 
-test "one entry can be followed past a lost send, a forger and a broken link" with scenarios {
+test "one entry can be followed past a lost send, a forger and a broken link" {
   expected = """
     tick 0: the county commits entry 0: resident 352 moves to 105 Canal Street
     tick 0: s0 sends it to r0 (lost)
@@ -117,63 +114,48 @@ test "one entry can be followed past a lost send, a forger and a broken link" wi
 
     Complete after 64 ticks.
     """
-  with_tool(() => {
-    outcome = run_command("--entries 2 --cut s0 --liar r1:forge --cut r2-r3 --follow 0")
-    expect outcome.exit_code == 0 and outcome.stdout.starts_with(expected)
-  })
+  outcome = tell("--entries 2 --cut s0 --liar r1:forge --cut r2-r3 --follow 0")
+  expect outcome.exit_code == 0 and outcome.stdout.starts_with(expected)
 }
 
-test "a receiver is waited for until its crash really comes" with scenarios {
-  with_tool(() => {
-    outcome = run_command("--entries 8 --cut r3@0..100 --cut r3@9000..")
-    expect outcome.exit_code == 0
-    expect outcome.stdout.contains("r3  applied 8, has 8 on the register\n")
-  })
+test "a receiver is waited for until its crash really comes" {
+  outcome = tell("--entries 8 --cut r3@0..100 --cut r3@9000..")
+  expect outcome.exit_code == 0
+  expect outcome.stdout.contains("r3  applied 8, has 8 on the register\n")
 }
 
-test "both protocols leave out a receiver that crashes after all to all has finished"
-    with scenarios {
-  with_tool(() => {
-    outcome = run_command("--entries 8 --cut r3@0..100 --cut r3@60..")
-    expect outcome.exit_code == 0 and outcome.stdout.starts_with("Complete after 60 ticks.\n")
-    expect outcome.stdout.contains("r3 (cut off)  applied 0,")
-    expect outcome.stdout.contains("entries applied everywhere                8           8\n")
-  })
+test "both protocols leave out a receiver that crashes after all to all has finished" {
+  outcome = tell("--entries 8 --cut r3@0..100 --cut r3@60..")
+  expect outcome.exit_code == 0 and outcome.stdout.starts_with("Complete after 60 ticks.\n")
+  expect outcome.stdout.contains("r3 (cut off)  applied 0,")
+  expect outcome.stdout.contains("entries applied everywhere                8           8\n")
 }
 
-test "an early discard is unsafe, though the entry was to be applied in that tick" with scenarios {
-  with_tool(() => {
-    outcome = run_command("--entries 2 --liar r2:boast --liar r3:boast --seed 2 --follow 1")
-    expect outcome.stdout.contains("(due at 5)\ntick 5: s3 has a quorum, and discards it\n")
-    expect outcome.exit_code == 3
-    expect outcome.stdout.contains("was discarded before any honest receiver applied it.")
-  })
+test "an early discard is unsafe, though the entry was to be applied in that tick" {
+  outcome = tell("--entries 2 --liar r2:boast --liar r3:boast --seed 2 --follow 1")
+  expect outcome.stdout.contains("(due at 5)\ntick 5: s3 has a quorum, and discards it\n")
+  expect outcome.exit_code == 3
+  expect outcome.stdout.contains("was discarded before any honest receiver applied it.")
 }
 
-test "the help gives an example of a detour" with scenarios {
-  with_tool(() => {
-    expect run_command("--help").stdout.contains("as in --detour 2000")
-  })
+test "the help gives an example of a detour" {
+  expect tell("--help").stdout.contains("as in --detour 2000")
 }
 
-test "an unsafe run reports its detours too" with scenarios {
-  with_tool(() => {
-    outcome = run_command("--entries 8 --liar r0:boast --liar r1:boast --detour 17")
-    expect outcome.exit_code == 3
-    expect outcome.stdout.contains(" of 8\nLinks avoided: none\n\ns0  ")
-    expect outcome.stdout.contains(", sent 2\ns1  ")
-  })
+test "an unsafe run reports its detours too" {
+  outcome = tell("--entries 8 --liar r0:boast --liar r1:boast --detour 17")
+  expect outcome.exit_code == 3
+  expect outcome.stdout.contains(" of 8\nLinks avoided: none\n\ns0  ")
+  expect outcome.stdout.contains(", sent 2\ns1  ")
 }
 
-test "what a sender learned is left out once it's cut off for good" with scenarios {
-  with_tool(() => {
-    arguments = "--senders 2 --cut s0-r0 --detour 2000 --cut s1@200.. --cut s0@200.."
-    expect run_command("{arguments} --give-up 50").stdout.contains("\nLinks avoided: none\n")
-    expect run_command("{arguments}9000 --give-up 50").stdout.contains("\nLinks avoided: s0-r0\n")
-  })
+test "what a sender learned is left out once it's cut off for good" {
+  arguments = "--senders 2 --cut s0-r0 --detour 2000 --cut s1@200.. --cut s0@200.."
+  expect tell("{arguments} --give-up 50").stdout.contains("\nLinks avoided: none\n")
+  expect tell("{arguments}9000 --give-up 50").stdout.contains("\nLinks avoided: s0-r0\n")
 }
 
-test "senders learn to go around one that's cut off" with scenarios {
+test "senders learn to go around one that's cut off" {
   arguments = "--entries 2000 --cut s0 --detour 1000"
   expected = """
     Complete after 513 ticks.
@@ -208,12 +190,10 @@ test "senders learn to go around one that's cut off" with scenarios {
     delay in ticks, mean / worst      11.7 / 33     4.9 / 6
 
     """
-  with_tool(() => {
-    expect run_command(arguments) == CommandResult { stdout: expected }
-  })
+  expect tell(arguments) == CommandResult { stdout: expected }
 }
 
-test "the first attempt that isn't skipped is followed as the first send" with scenarios {
+test "the first attempt that isn't skipped is followed as the first send" {
   arguments = "--entries 273 --cut s0-r0 --detour 1000 --follow 272"
   expected = """
     tick 68: the county commits entry 272: resident 75 moves to 23 Brook Lane
@@ -262,12 +242,10 @@ test "the first attempt that isn't skipped is followed as the first send" with s
     delay in ticks, mean / worst      28.6 / 33     4.6 / 6
 
     """
-  with_tool(() => {
-    expect run_command(arguments) == CommandResult { stdout: expected }
-  })
+  expect tell(arguments) == CommandResult { stdout: expected }
 }
 
-test "a trial goes by an avoided link, and its resend skips one" with scenarios {
+test "a trial goes by an avoided link, and its resend skips one" {
   arguments = "--entries 1000 --cut s0 --liar r2:boast --cut s3-r1 --detour 500 --follow 500"
   expected = """
     tick 125: the county commits entry 500: resident 272 moves to 143 Alder Way
@@ -315,12 +293,10 @@ test "a trial goes by an avoided link, and its resend skips one" with scenarios 
     delay in ticks, mean / worst      21.7 / 57     5.0 / 6
 
     """
-  with_tool(() => {
-    expect run_command(arguments) == CommandResult { stdout: expected }
-  })
+  expect tell(arguments) == CommandResult { stdout: expected }
 }
 
-test "trials show that a link has healed" with scenarios {
+test "trials show that a link has healed" {
   arguments = "--entries 2000 --cut r1@0..100 --detour 1000"
   expected = """
     Complete after 513 ticks.
@@ -355,12 +331,10 @@ test "trials show that a link has healed" with scenarios {
     delay in ticks, mean / worst     17.0 / 103           -
 
     """
-  with_tool(() => {
-    expect run_command(arguments) == CommandResult { stdout: expected }
-  })
+  expect tell(arguments) == CommandResult { stdout: expected }
 }
 
-test "entries arrive though only avoided links still work" with scenarios {
+test "entries arrive though only avoided links still work" {
   arguments = "--senders 1 --entries 900 --cut s0-r0@0..200 --cut s0-r1@0..200"
     + " --cut s0-r2@200.. --cut s0-r3@200.. --detour 5000 --follow 800"
   expected = """
@@ -406,12 +380,10 @@ test "entries arrive though only avoided links still work" with scenarios {
     delay in ticks, mean / worst      27.5 / 89           -
 
     """
-  with_tool(() => {
-    expect run_command(arguments) == CommandResult { stdout: expected }
-  })
+  expect tell(arguments) == CommandResult { stdout: expected }
 }
 
-test "false gaps cause no detour, even with the shortest period" with scenarios {
+test "false gaps cause no detour, even with the shortest period" {
   arguments = "--entries 600 --liar r3:deny --detour 17"
   expected = """
     Complete after 164 ticks.
@@ -446,12 +418,10 @@ test "false gaps cause no detour, even with the shortest period" with scenarios 
     delay in ticks, mean / worst        7.4 / 8     4.3 / 6
 
     """
-  with_tool(() => {
-    expect run_command(arguments) == CommandResult { stdout: expected }
-  })
+  expect tell(arguments) == CommandResult { stdout: expected }
 }
 
-test "a stalled run reports its detours too" with scenarios {
+test "a stalled run reports its detours too" {
   arguments = "--entries 1500 --cut s0 --cut r3@100..9000 --detour 1000 --give-up 200"
   expected = """
     Gave up after 588 ticks, with no progress for 200 ticks.
@@ -486,45 +456,35 @@ test "a stalled run reports its detours too" with scenarios {
     delay in ticks, mean / worst      26.4 / 33     4.9 / 6
 
     """
-  with_tool(() => {
-    expect run_command(arguments) == CommandResult { exit_code: 1, stdout: expected }
-  })
+  expect tell(arguments) == CommandResult { exit_code: 1, stdout: expected }
 }
 
-test "a wrong latency exits with 2, and is named" with scenarios {
-  with_tool(() => {
-    for latency in ["0..4", "6..3", "5..", "1001", "-3", "far", ""] {
-      outcome = run_command("--latency {latency}".trim())
-      expect outcome.exit_code == 2 and outcome.stdout.is_empty()
-      expect outcome.stderr.contains("--latency")
-    }
-  })
+test "a wrong latency exits with 2, and is named" {
+  for latency in ["0..4", "6..3", "5..", "1001", "-3", "far", ""] {
+    outcome = tell("--latency {latency}".trim())
+    expect outcome.exit_code == 2 and outcome.stdout.is_empty()
+    expect outcome.stderr.contains("--latency")
+  }
 }
 
-test "the help gives an example of a latency" with scenarios {
-  with_tool(() => {
-    expect run_command("--help").stdout.contains("as in --latency 40..60")
-  })
+test "the help gives an example of a latency" {
+  expect tell("--help").stdout.contains("as in --latency 40..60")
 }
 
-test "asking for the usual latency changes nothing" with scenarios {
+test "asking for the usual latency changes nothing" {
   arguments =
     "--entries 400 --rate 50 --loss 10 --cut s0 --liar r1:erratic --detour 99 --follow 300"
-  with_tool(() => {
-    outcome = run_command(arguments)
-    expect outcome.exit_code == 0 and run_command("{arguments} --latency 3..6") == outcome
-  })
+  outcome = tell(arguments)
+  expect outcome.exit_code == 0 and tell("{arguments} --latency 3..6") == outcome
 }
 
-test "far apart, each entry still crosses once, and no link is avoided" with scenarios {
-  with_tool(() => {
-    outcome = run_command("--latency 50 --detour 2000")
-    expect outcome.exit_code == 0 and outcome.stdout.contains("\nLinks avoided: none\n")
-    expect outcome.stdout.contains("copies between clusters               1,000      16,000\n")
-  })
+test "far apart, each entry still crosses once, and no link is avoided" {
+  outcome = tell("--latency 50 --detour 2000")
+  expect outcome.exit_code == 0 and outcome.stdout.contains("\nLinks avoided: none\n")
+  expect outcome.stdout.contains("copies between clusters               1,000      16,000\n")
 }
 
-test "the clusters can be further apart" with scenarios {
+test "the clusters can be further apart" {
   arguments = "--latency 9..10"
   expected = """
     Complete after 272 ticks.
@@ -558,12 +518,10 @@ test "the clusters can be further apart" with scenarios {
     delay in ticks, mean / worst      11.7 / 12    9.4 / 10
 
     """
-  with_tool(() => {
-    expect run_command(arguments) == CommandResult { stdout: expected }
-  })
+  expect tell(arguments) == CommandResult { stdout: expected }
 }
 
-test "clusters that are nearer keep the usual wait before a resend" with scenarios {
+test "clusters that are nearer keep the usual wait before a resend" {
   arguments = "--latency 1..2 --entries 1 --cut s0 --follow 0"
   expected = """
     tick 0: the county commits entry 0: resident 352 moves to 105 Canal Street
@@ -611,12 +569,10 @@ test "clusters that are nearer keep the usual wait before a resend" with scenari
     delay in ticks, mean / worst      25.0 / 25     1.0 / 1
 
     """
-  with_tool(() => {
-    expect run_command(arguments) == CommandResult { stdout: expected }
-  })
+  expect tell(arguments) == CommandResult { stdout: expected }
 }
 
-test "a fixed latency works with loss and repairs" with scenarios {
+test "a fixed latency works with loss and repairs" {
   arguments = "--latency 5 --entries 300 --loss 10 --follow 4"
   expected = """
     tick 1: the county commits entry 4: resident 467 moves to 134 Canal Street
@@ -665,12 +621,10 @@ test "a fixed latency works with loss and repairs" with scenarios {
     delay in ticks, mean / worst      40.2 / 53     5.0 / 5
 
     """
-  with_tool(() => {
-    expect run_command(arguments) == CommandResult { stdout: expected }
-  })
+  expect tell(arguments) == CommandResult { stdout: expected }
 }
 
-test "latency works with liars and detours" with scenarios {
+test "latency works with liars and detours" {
   arguments = "--latency 2..4 --cut s0 --liar r2:boast --detour 500"
   expected = """
     Complete after 260 ticks.
@@ -705,12 +659,10 @@ test "latency works with liars and detours" with scenarios {
     delay in ticks, mean / worst      19.6 / 54     3.2 / 4
 
     """
-  with_tool(() => {
-    expect run_command(arguments) == CommandResult { stdout: expected }
-  })
+  expect tell(arguments) == CommandResult { stdout: expected }
 }
 
-test "a cut spares an entry that's already on its way" with scenarios {
+test "a cut spares an entry that's already on its way" {
   arguments = "--latency 8 --entries 1 --cut s0-r0@1..100 --follow 0"
   expected = """
     tick 0: the county commits entry 0: resident 352 moves to 105 Canal Street
@@ -758,12 +710,10 @@ test "a cut spares an entry that's already on its way" with scenarios {
     delay in ticks, mean / worst      10.0 / 10     8.0 / 8
 
     """
-  with_tool(() => {
-    expect run_command(arguments) == CommandResult { stdout: expected }
-  })
+  expect tell(arguments) == CommandResult { stdout: expected }
 }
 
-test "a run gives up though its entry is still on its way" with scenarios {
+test "a run gives up though its entry is still on its way" {
   arguments = "--latency 1000 --entries 1 --give-up 500 --follow 0"
   expected = """
     tick 0: the county commits entry 0: resident 352 moves to 105 Canal Street
@@ -800,12 +750,10 @@ test "a run gives up though its entry is still on its way" with scenarios {
     delay in ticks, mean / worst              -  1000.0 / 1000
 
     """
-  with_tool(() => {
-    expect run_command(arguments) == CommandResult { exit_code: 1, stdout: expected }
-  })
+  expect tell(arguments) == CommandResult { exit_code: 1, stdout: expected }
 }
 
-test "all to all gets no credit for an entry that a counted receiver never got" with scenarios {
+test "all to all gets no credit for an entry that a counted receiver never got" {
   arguments = "--entries 1 --latency 1..1000 --cut r3@0..1 --cut r3@900.. --seed 2"
   expected = """
     Complete after 228 ticks.
@@ -839,12 +787,10 @@ test "all to all gets no credit for an entry that a counted receiver never got" 
     delay in ticks, mean / worst    150.0 / 150           -
 
     """
-  with_tool(() => {
-    expect run_command(arguments) == CommandResult { stdout: expected }
-  })
+  expect tell(arguments) == CommandResult { stdout: expected }
 }
 
-test "an unsafe run counts a receiver that only crashes later, in both columns" with scenarios {
+test "an unsafe run counts a receiver that only crashes later, in both columns" {
   arguments = "--entries 2000 --cut r3@300.. --liar r0:boast --liar r1:boast"
   expected = """
     UNSAFE after 6 ticks: entry 0 was discarded before any honest receiver applied it.
@@ -878,20 +824,16 @@ test "an unsafe run counts a receiver that only crashes later, in both columns" 
     delay in ticks, mean / worst              -     4.1 / 6
 
     """
-  with_tool(() => {
-    expect run_command(arguments) == CommandResult { exit_code: 3, stdout: expected }
-  })
+  expect tell(arguments) == CommandResult { exit_code: 3, stdout: expected }
 }
 
-test "a stalled run counts a receiver that only crashes later, in both columns" with scenarios {
-  with_tool(() => {
-    outcome = run_command("--latency 1000 --give-up 500 --cut r3@0..10 --cut r3@600..")
-    expect outcome.exit_code == 1
-    expect outcome.stdout.contains("entries applied everywhere                0           0\n")
-  })
+test "a stalled run counts a receiver that only crashes later, in both columns" {
+  outcome = tell("--latency 1000 --give-up 500 --cut r3@0..10 --cut r3@600..")
+  expect outcome.exit_code == 1
+  expect outcome.stdout.contains("entries applied everywhere                0           0\n")
 }
 
-test "a stream that got through is complete, though every sender has crashed" with scenarios {
+test "a stream that got through is complete, though every sender has crashed" {
   arguments = "--cut s0@252.. --cut s1@252.. --cut s2@252.. --cut s3@252.."
   expected = """
     Complete after 256 ticks.
@@ -925,12 +867,10 @@ test "a stream that got through is complete, though every sender has crashed" wi
     delay in ticks, mean / worst        7.3 / 8     4.5 / 6
 
     """
-  with_tool(() => {
-    expect run_command(arguments) == CommandResult { stdout: expected }
-  })
+  expect tell(arguments) == CommandResult { stdout: expected }
 }
 
-test "a stream that didn't get through before its only sender crashed is stalled" with scenarios {
+test "a stream that didn't get through before its only sender crashed is stalled" {
   arguments = "--senders 1 --entries 2 --rate 1 --cut s0@1.. --give-up 100"
   expected = """
     Gave up after 108 ticks, with no progress for 100 ticks.
@@ -961,20 +901,15 @@ test "a stream that didn't get through before its only sender crashed is stalled
     delay in ticks, mean / worst        7.0 / 7     6.0 / 6
 
     """
-  with_tool(() => {
-    expect run_command(arguments) == CommandResult { exit_code: 1, stdout: expected }
-  })
+  expect tell(arguments) == CommandResult { exit_code: 1, stdout: expected }
 }
 
-test "a run completes as the last receiver that it waits for crashes, and doesn't give up"
-    with scenarios {
-  with_tool(() => {
-    outcome = run_command("--cut r0-r3 --cut r1-r3 --cut r2-r3 --cut r3@5286..")
-    expect outcome.exit_code == 0 and outcome.stdout.starts_with("Complete after 5,286 ticks.\n")
-  })
+test "a run completes as the last receiver that it waits for crashes, and doesn't give up" {
+  outcome = tell("--cut r0-r3 --cut r1-r3 --cut r2-r3 --cut r3@5286..")
+  expect outcome.exit_code == 0 and outcome.stdout.starts_with("Complete after 5,286 ticks.\n")
 }
 
-test "a receiver that's left out doesn't set the delay, even before its crash" with scenarios {
+test "a receiver that's left out doesn't set the delay, even before its crash" {
   arguments = "--cut r3@0..1000 --cut r3@1000.."
   expected = """
     Complete after 1,000 ticks.
@@ -1008,12 +943,10 @@ test "a receiver that's left out doesn't set the delay, even before its crash" w
     delay in ticks, mean / worst      30.3 / 34     4.4 / 6
 
     """
-  with_tool(() => {
-    expect run_command(arguments) == CommandResult { stdout: expected }
-  })
+  expect tell(arguments) == CommandResult { stdout: expected }
 }
 
-test "a receiver that crashes as the run ends is left out of both columns" with scenarios {
+test "a receiver that crashes as the run ends is left out of both columns" {
   arguments = "--cut r0-r3 --cut r1-r3 --cut r2-r3 --cut r3@5286.."
   expected = """
     Complete after 5,286 ticks.
@@ -1047,13 +980,10 @@ test "a receiver that crashes as the run ends is left out of both columns" with 
     delay in ticks, mean / worst      30.0 / 34     4.4 / 6
 
     """
-  with_tool(() => {
-    expect run_command(arguments) == CommandResult { stdout: expected }
-  })
+  expect tell(arguments) == CommandResult { stdout: expected }
 }
 
-test "receivers that crash at different times are left out, and a later one is counted"
-    with scenarios {
+test "receivers that crash at different times are left out, and a later one is counted" {
   arguments = "--receivers 5 --cut r3@0..10 --cut r3@285.. --cut r4@20..60 --cut r4@100.."
     + " --cut r0@9000.."
   expected = """
@@ -1089,12 +1019,10 @@ test "receivers that crash at different times are left out, and a later one is c
     delay in ticks, mean / worst      28.6 / 55     4.4 / 6
 
     """
-  with_tool(() => {
-    expect run_command(arguments) == CommandResult { stdout: expected }
-  })
+  expect tell(arguments) == CommandResult { stdout: expected }
 }
 
-test "cuts may overlap, meet, and name a link from either end" with scenarios {
+test "cuts may overlap, meet, and name a link from either end" {
   arguments = "--entries 400 --loss 3 --cut s0-r1@10..40 --cut r1-s0@20..30 --cut s0-r1@40..45"
     + " --cut s0@35..50 --cut r2-r1@5..25 --cut r1@22..28 --cut s3-r0@60.."
     + " --cut s3-r0@0..70 --cut s1-r2@80..81"
@@ -1130,7 +1058,5 @@ test "cuts may overlap, meet, and name a link from either end" with scenarios {
     delay in ticks, mean / worst      61.7 / 99     4.7 / 6
 
     """
-  with_tool(() => {
-    expect run_command(arguments) == CommandResult { stdout: expected }
-  })
+  expect tell(arguments) == CommandResult { stdout: expected }
 }
