@@ -24,25 +24,11 @@ fn recorded(name: Str, exit_code: Int = 0) -> CommandResult {
   CommandResult { exit_code, stdout }
 }
 
-test "a run reports its delivery, its traffic and the comparison" {
-  outcome = tell("--entries 16 --cut s0 --liar r2:forge")
-  expect shows(outcome, "s0 (cut off) discarded 0, keeps 16")
-  expect shows(outcome, "r2 (liar: forge) applied 16,")
-  expect shows(outcome, "copies between clusters 24 256")
-  expect outcome == recorded("crash_and_forger")
-}
+// ---- The command line ----
 
-test "a stalled run exits with 1" {
-  outcome = tell("--entries 8 --loss 100 --give-up 30")
-  expect outcome.exit_code == 1
-  expect outcome.stdout.starts_with("Gave up after 30 ticks, with no progress for 30 ticks.\n")
-  expect outcome.stdout.contains("s3  discarded 0, keeps 8\n")
-}
-
-test "a run with too many liars exits with 3" {
-  outcome = tell("--entries 8 --liar r0:boast --liar r1:boast")
-  expect outcome.exit_code == 3
-  expect outcome.stdout.contains("entry 0 was discarded before any honest receiver applied it.")
+test "the help gives examples of a latency and a detour" {
+  help = tell("--help").stdout
+  expect help.contains("as in --latency 40..60") and help.contains("as in --detour 2000")
 }
 
 table Mistake      | arguments: Str                              | message: Str {
@@ -50,6 +36,13 @@ table Mistake      | arguments: Str                              | message: Str 
   no_liars         | "--max-liars 0"                             | "--max-liars"
   no_senders       | "--senders 0"                               | "--senders"
   high_loss        | "--loss 101"                                | "--loss"
+  zero_latency     | "--latency 0..4"                            | "--latency"
+  reversed_latency | "--latency 6..3"                            | "--latency"
+  open_latency     | "--latency 5.."                             | "--latency"
+  high_latency     | "--latency 1001"                            | "--latency"
+  negative_latency | "--latency -3"                              | "--latency"
+  wordy_latency    | "--latency far"                             | "--latency"
+  missing_latency  | "--latency"                                 | "--latency"
   bad_cut          | "--cut s0@9..1"                             | "must look like s0, s0-r1"
   bad_lie          | "--liar r0:fib"                             | "must look like r2:boast"
   unknown_node     | "--cut s4"                                  | "there is no node s4"
@@ -70,6 +63,16 @@ test "a wrong command line exits with 2" {
     expect outcome.exit_code == 2 and outcome.stdout.is_empty()
     expect outcome.stderr.contains(mistake.message)
   }
+}
+
+// ---- The report, and one entry's story ----
+
+test "a run reports its delivery, its traffic and the comparison" {
+  outcome = tell("--entries 16 --cut s0 --liar r2:forge")
+  expect shows(outcome, "s0 (cut off) discarded 0, keeps 16")
+  expect shows(outcome, "r2 (liar: forge) applied 16,")
+  expect shows(outcome, "copies between clusters 24 256")
+  expect outcome == recorded("crash_and_forger")
 }
 
 test "one entry can be followed past a lost send, a forger and a broken link" {
@@ -105,17 +108,40 @@ test "one entry can be followed past a lost send, a forger and a broken link" {
   expect outcome.exit_code == 0 and outcome.stdout.starts_with(expected)
 }
 
-test "a receiver is waited for until its crash really comes" {
-  outcome = tell("--entries 8 --cut r3@0..100 --cut r3@9000..")
-  expect outcome.exit_code == 0
-  expect outcome.stdout.contains("r3  applied 8, has 8 on the register\n")
+// ---- How a run ends ----
+
+test "a stream that got through is complete, though every sender has crashed" {
+  outcome = tell("--cut s0@252.. --cut s1@252.. --cut s2@252.. --cut s3@252..")
+  expect shows(outcome, "Complete after 256 ticks.")
+  expect shows(outcome, "Entries delivered (confirmed by at least 2 receivers): 977 of")
+  expect outcome == recorded("complete_without_senders")
 }
 
-test "both protocols leave out a receiver that crashes after all to all has finished" {
-  outcome = tell("--entries 8 --cut r3@0..100 --cut r3@60..")
-  expect outcome.exit_code == 0 and outcome.stdout.starts_with("Complete after 60 ticks.\n")
-  expect outcome.stdout.contains("r3 (cut off)  applied 0,")
-  expect outcome.stdout.contains("entries applied everywhere                8           8\n")
+test "a stalled run exits with 1" {
+  outcome = tell("--entries 8 --loss 100 --give-up 30")
+  expect outcome.exit_code == 1
+  expect outcome.stdout.starts_with("Gave up after 30 ticks, with no progress for 30 ticks.\n")
+  expect outcome.stdout.contains("s3  discarded 0, keeps 8\n")
+}
+
+test "a stream that didn't get through before its only sender crashed is stalled" {
+  outcome = tell("--senders 1 --entries 2 --rate 1 --cut s0@1.. --give-up 100")
+  expect shows(outcome, "s0 (cut off) discarded 0, keeps 2")
+  expect shows(outcome, "r0 applied 1,")
+  expect outcome == recorded("stalled_without_senders", exit_code: 1)
+}
+
+test "a run gives up though its entry is still on its way" {
+  outcome = tell("--latency 1000 --entries 1 --give-up 500 --follow 0")
+  expect shows(outcome, "tick 0: s0 sends it to r0 (due at 1000)")
+  expect shows(outcome, "Gave up after 500 ticks,")
+  expect outcome == recorded("stalled_on_the_way", exit_code: 1)
+}
+
+test "a run with too many liars exits with 3" {
+  outcome = tell("--entries 8 --liar r0:boast --liar r1:boast")
+  expect outcome.exit_code == 3
+  expect outcome.stdout.contains("entry 0 was discarded before any honest receiver applied it.")
 }
 
 test "an early discard is unsafe, though the entry was to be applied in that tick" {
@@ -125,22 +151,126 @@ test "an early discard is unsafe, though the entry was to be applied in that tic
   expect outcome.stdout.contains("was discarded before any honest receiver applied it.")
 }
 
-test "the help gives an example of a detour" {
-  expect tell("--help").stdout.contains("as in --detour 2000")
+// ---- Who is counted ----
+
+test "a receiver is waited for until its crash really comes" {
+  outcome = tell("--entries 8 --cut r3@0..100 --cut r3@9000..")
+  expect outcome.exit_code == 0
+  expect outcome.stdout.contains("r3  applied 8, has 8 on the register\n")
 }
 
-test "an unsafe run reports its detours too" {
-  outcome = tell("--entries 8 --liar r0:boast --liar r1:boast --detour 17")
-  expect outcome.exit_code == 3
-  expect outcome.stdout.contains(" of 8\nLinks avoided: none\n\ns0  ")
-  expect outcome.stdout.contains(", sent 2\ns1  ")
+test "all to all gets no credit for an entry that a counted receiver never got" {
+  outcome = tell("--entries 1 --latency 1..1000 --cut r3@0..1 --cut r3@900.. --seed 2")
+  expect shows(outcome, "entries applied everywhere 1 0")
+  expect outcome == recorded("counted_receiver_missed")
 }
 
-test "what a sender learned is left out once it's cut off for good" {
-  arguments = "--senders 2 --cut s0-r0 --detour 2000 --cut s1@200.. --cut s0@200.."
-  expect tell("{arguments} --give-up 50").stdout.contains("\nLinks avoided: none\n")
-  expect tell("{arguments}9000 --give-up 50").stdout.contains("\nLinks avoided: s0-r0\n")
+test "a stalled run counts a receiver that only crashes later, in both columns" {
+  outcome = tell("--latency 1000 --give-up 500 --cut r3@0..10 --cut r3@600..")
+  expect outcome.exit_code == 1
+  expect outcome.stdout.contains("entries applied everywhere                0           0\n")
 }
+
+test "an unsafe run counts a receiver that only crashes later, in both columns" {
+  outcome = tell("--entries 2000 --cut r3@300.. --liar r0:boast --liar r1:boast")
+  expect shows(outcome, "r3 applied 0,")
+  expect shows(outcome, "entries applied everywhere 0 1,200")
+  expect outcome == recorded("counted_when_unsafe", exit_code: 3)
+}
+
+test "both protocols leave out a receiver that crashes after all to all has finished" {
+  outcome = tell("--entries 8 --cut r3@0..100 --cut r3@60..")
+  expect outcome.exit_code == 0 and outcome.stdout.starts_with("Complete after 60 ticks.\n")
+  expect outcome.stdout.contains("r3 (cut off)  applied 0,")
+  expect outcome.stdout.contains("entries applied everywhere                8           8\n")
+}
+
+test "a receiver that's left out doesn't set the delay, even before its crash" {
+  outcome = tell("--cut r3@0..1000 --cut r3@1000..")
+  expect shows(outcome, "delay in ticks, mean / worst 30.3 / 34 4.4 / 6")
+  expect outcome == recorded("left_out_before_crash")
+}
+
+test "a receiver that crashes as the run would give up is left out, so the run completes" {
+  outcome = tell("--cut r0-r3 --cut r1-r3 --cut r2-r3 --cut r3@5286..")
+  expect shows(outcome, "Complete after 5,286 ticks.")
+  expect shows(outcome, "r3 (cut off) applied 0,")
+  expect shows(outcome, "entries applied everywhere 1,000 1,000")
+  expect outcome == recorded("left_out_at_last_tick")
+}
+
+test "receivers that crash at different times are left out, and a later one is counted" {
+  arguments = "--receivers 5 --cut r3@0..10 --cut r3@285.. --cut r4@20..60 --cut r4@100.."
+    + " --cut r0@9000.."
+  outcome = tell(arguments)
+  expect shows(outcome, "r0 applied 1,000,")
+  expect shows(outcome, "r3 (cut off) applied 1,000,")
+  expect shows(outcome, "r4 (cut off) applied 378,")
+  expect shows(outcome, "entries applied everywhere 1,000 1,000")
+  expect outcome == recorded("left_out_at_different_ticks")
+}
+
+// ---- Cuts ----
+
+test "a cut spares an entry that's already on its way" {
+  outcome = tell("--latency 8 --entries 1 --cut s0-r0@1..100 --follow 0")
+  expect shows(outcome, "tick 8: r0 applies it")
+  expect outcome == recorded("cut_after_send")
+}
+
+test "cuts may overlap, meet, and name a link from either end" {
+  arguments = "--entries 400 --loss 3 --cut s0-r1@10..40 --cut r1-s0@20..30 --cut s0-r1@40..45"
+    + " --cut s0@35..50 --cut r2-r1@5..25 --cut r1@22..28 --cut s3-r0@60.."
+    + " --cut s3-r0@0..70 --cut s1-r2@80..81"
+  outcome = tell(arguments)
+  expect shows(outcome, "between clusters 1,059 148")
+  expect shows(outcome, "among receivers 1,436 101")
+  expect outcome == recorded("cuts_overlapping")
+}
+
+// ---- Latency ----
+
+test "asking for the usual latency changes nothing" {
+  arguments =
+    "--entries 400 --rate 50 --loss 10 --cut s0 --liar r1:erratic --detour 99 --follow 300"
+  outcome = tell(arguments)
+  expect outcome.exit_code == 0 and tell("{arguments} --latency 3..6") == outcome
+}
+
+test "clusters that are nearer keep the usual wait before a resend" {
+  outcome = tell("--latency 1..2 --entries 1 --cut s0 --follow 0")
+  expect shows(outcome, "tick 23: s1 resends it to r1 (due at 24)")
+  expect outcome == recorded("latency_nearer")
+}
+
+test "the clusters can be further apart" {
+  outcome = tell("--latency 9..10")
+  expect shows(outcome, "resends 0")
+  expect shows(outcome, "delay in ticks, mean / worst 11.7 / 12 9.4 / 10")
+  expect outcome == recorded("latency_further")
+}
+
+test "far apart, each entry still crosses once, and no link is avoided" {
+  outcome = tell("--latency 50 --detour 2000")
+  expect outcome.exit_code == 0 and outcome.stdout.contains("\nLinks avoided: none\n")
+  expect outcome.stdout.contains("copies between clusters               1,000      16,000\n")
+}
+
+test "a fixed latency works with loss and repairs" {
+  outcome = tell("--latency 5 --entries 300 --loss 10 --follow 4")
+  expect shows(outcome, "tick 1: s0 sends it to r1 (due at 6)")
+  expect shows(outcome, "tick 14: r3 uses it to repair r2 (due at 15)")
+  expect outcome == recorded("latency_with_loss")
+}
+
+test "latency works with liars and detours" {
+  outcome = tell("--latency 2..4 --cut s0 --liar r2:boast --detour 500")
+  expect shows(outcome, "Links avoided: s0, r2")
+  expect shows(outcome, "delay in ticks, mean / worst 19.6 / 54 3.2 / 4")
+  expect outcome == recorded("latency_with_detours")
+}
+
+// ---- Detours ----
 
 test "senders learn to go around one that's cut off" {
   outcome = tell("--entries 2000 --cut s0 --detour 1000")
@@ -193,139 +323,18 @@ test "a stalled run reports its detours too" {
   expect outcome == recorded("detour_stalled", exit_code: 1)
 }
 
-test "a wrong latency exits with 2, and is named" {
-  for latency in ["0..4", "6..3", "5..", "1001", "-3", "far", ""] {
-    outcome = tell("--latency {latency}".trim())
-    expect outcome.exit_code == 2 and outcome.stdout.is_empty()
-    expect outcome.stderr.contains("--latency")
-  }
+test "an unsafe run reports its detours too" {
+  outcome = tell("--entries 8 --liar r0:boast --liar r1:boast --detour 17")
+  expect outcome.exit_code == 3
+  expect outcome.stdout.contains(" of 8\nLinks avoided: none\n\ns0  ")
+  expect outcome.stdout.contains(", sent 2\ns1  ")
 }
 
-test "the help gives an example of a latency" {
-  expect tell("--help").stdout.contains("as in --latency 40..60")
-}
+test "what a sender learned is left out once it's cut off for good" {
+  settings = "--senders 2 --cut s0-r0 --detour 2000 --cut s1@200.. --give-up 50"
+  crashed = tell("{settings} --cut s0@200..")
+  expect crashed.stdout.contains("\nLinks avoided: none\n")
 
-test "asking for the usual latency changes nothing" {
-  arguments =
-    "--entries 400 --rate 50 --loss 10 --cut s0 --liar r1:erratic --detour 99 --follow 300"
-  outcome = tell(arguments)
-  expect outcome.exit_code == 0 and tell("{arguments} --latency 3..6") == outcome
-}
-
-test "far apart, each entry still crosses once, and no link is avoided" {
-  outcome = tell("--latency 50 --detour 2000")
-  expect outcome.exit_code == 0 and outcome.stdout.contains("\nLinks avoided: none\n")
-  expect outcome.stdout.contains("copies between clusters               1,000      16,000\n")
-}
-
-test "the clusters can be further apart" {
-  outcome = tell("--latency 9..10")
-  expect shows(outcome, "resends 0")
-  expect shows(outcome, "delay in ticks, mean / worst 11.7 / 12 9.4 / 10")
-  expect outcome == recorded("latency_further")
-}
-
-test "clusters that are nearer keep the usual wait before a resend" {
-  outcome = tell("--latency 1..2 --entries 1 --cut s0 --follow 0")
-  expect shows(outcome, "tick 23: s1 resends it to r1 (due at 24)")
-  expect outcome == recorded("latency_nearer")
-}
-
-test "a fixed latency works with loss and repairs" {
-  outcome = tell("--latency 5 --entries 300 --loss 10 --follow 4")
-  expect shows(outcome, "tick 1: s0 sends it to r1 (due at 6)")
-  expect shows(outcome, "tick 14: r3 uses it to repair r2 (due at 15)")
-  expect outcome == recorded("latency_with_loss")
-}
-
-test "latency works with liars and detours" {
-  outcome = tell("--latency 2..4 --cut s0 --liar r2:boast --detour 500")
-  expect shows(outcome, "Links avoided: s0, r2")
-  expect shows(outcome, "delay in ticks, mean / worst 19.6 / 54 3.2 / 4")
-  expect outcome == recorded("latency_with_detours")
-}
-
-test "a cut spares an entry that's already on its way" {
-  outcome = tell("--latency 8 --entries 1 --cut s0-r0@1..100 --follow 0")
-  expect shows(outcome, "tick 8: r0 applies it")
-  expect outcome == recorded("cut_after_send")
-}
-
-test "a run gives up though its entry is still on its way" {
-  outcome = tell("--latency 1000 --entries 1 --give-up 500 --follow 0")
-  expect shows(outcome, "tick 0: s0 sends it to r0 (due at 1000)")
-  expect shows(outcome, "Gave up after 500 ticks,")
-  expect outcome == recorded("stalled_on_the_way", exit_code: 1)
-}
-
-test "all to all gets no credit for an entry that a counted receiver never got" {
-  outcome = tell("--entries 1 --latency 1..1000 --cut r3@0..1 --cut r3@900.. --seed 2")
-  expect shows(outcome, "entries applied everywhere 1 0")
-  expect outcome == recorded("counted_receiver_missed")
-}
-
-test "an unsafe run counts a receiver that only crashes later, in both columns" {
-  outcome = tell("--entries 2000 --cut r3@300.. --liar r0:boast --liar r1:boast")
-  expect shows(outcome, "r3 applied 0,")
-  expect shows(outcome, "entries applied everywhere 0 1,200")
-  expect outcome == recorded("counted_when_unsafe", exit_code: 3)
-}
-
-test "a stalled run counts a receiver that only crashes later, in both columns" {
-  outcome = tell("--latency 1000 --give-up 500 --cut r3@0..10 --cut r3@600..")
-  expect outcome.exit_code == 1
-  expect outcome.stdout.contains("entries applied everywhere                0           0\n")
-}
-
-test "a stream that got through is complete, though every sender has crashed" {
-  outcome = tell("--cut s0@252.. --cut s1@252.. --cut s2@252.. --cut s3@252..")
-  expect shows(outcome, "Complete after 256 ticks.")
-  expect shows(outcome, "Entries delivered (confirmed by at least 2 receivers): 977 of")
-  expect outcome == recorded("complete_without_senders")
-}
-
-test "a stream that didn't get through before its only sender crashed is stalled" {
-  outcome = tell("--senders 1 --entries 2 --rate 1 --cut s0@1.. --give-up 100")
-  expect shows(outcome, "s0 (cut off) discarded 0, keeps 2")
-  expect shows(outcome, "r0 applied 1,")
-  expect outcome == recorded("stalled_without_senders", exit_code: 1)
-}
-
-test "a run completes as the last receiver that it waits for crashes, and doesn't give up" {
-  outcome = tell("--cut r0-r3 --cut r1-r3 --cut r2-r3 --cut r3@5286..")
-  expect outcome.exit_code == 0 and outcome.stdout.starts_with("Complete after 5,286 ticks.\n")
-}
-
-test "a receiver that's left out doesn't set the delay, even before its crash" {
-  outcome = tell("--cut r3@0..1000 --cut r3@1000..")
-  expect shows(outcome, "delay in ticks, mean / worst 30.3 / 34 4.4 / 6")
-  expect outcome == recorded("left_out_before_crash")
-}
-
-test "a receiver that crashes as the run ends is left out of both columns" {
-  outcome = tell("--cut r0-r3 --cut r1-r3 --cut r2-r3 --cut r3@5286..")
-  expect shows(outcome, "r3 (cut off) applied 0,")
-  expect shows(outcome, "entries applied everywhere 1,000 1,000")
-  expect outcome == recorded("left_out_at_last_tick")
-}
-
-test "receivers that crash at different times are left out, and a later one is counted" {
-  arguments = "--receivers 5 --cut r3@0..10 --cut r3@285.. --cut r4@20..60 --cut r4@100.."
-    + " --cut r0@9000.."
-  outcome = tell(arguments)
-  expect shows(outcome, "r0 applied 1,000,")
-  expect shows(outcome, "r3 (cut off) applied 1,000,")
-  expect shows(outcome, "r4 (cut off) applied 378,")
-  expect shows(outcome, "entries applied everywhere 1,000 1,000")
-  expect outcome == recorded("left_out_at_different_ticks")
-}
-
-test "cuts may overlap, meet, and name a link from either end" {
-  arguments = "--entries 400 --loss 3 --cut s0-r1@10..40 --cut r1-s0@20..30 --cut s0-r1@40..45"
-    + " --cut s0@35..50 --cut r2-r1@5..25 --cut r1@22..28 --cut s3-r0@60.."
-    + " --cut s3-r0@0..70 --cut s1-r2@80..81"
-  outcome = tell(arguments)
-  expect shows(outcome, "between clusters 1,059 148")
-  expect shows(outcome, "among receivers 1,436 101")
-  expect outcome == recorded("cuts_overlapping")
+  due_to_heal = tell("{settings} --cut s0@200..9000")
+  expect due_to_heal.stdout.contains("\nLinks avoided: s0-r0\n")
 }
