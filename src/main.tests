@@ -31,30 +31,31 @@ test "the help gives examples of a latency and a detour" {
   expect help.contains("as in --latency 40..60") and help.contains("as in --detour 2000")
 }
 
-table Mistake      | arguments: Str                              | message: Str {
-  few_receivers    | "--max-liars 2"                             | "--max-liars 2 needs at least 5 receivers"
-  no_liars         | "--max-liars 0"                             | "--max-liars"
-  no_senders       | "--senders 0"                               | "--senders"
-  high_loss        | "--loss 101"                                | "--loss"
-  zero_latency     | "--latency 0..4"                            | "--latency"
-  reversed_latency | "--latency 6..3"                            | "--latency"
-  open_latency     | "--latency 5.."                             | "--latency"
-  high_latency     | "--latency 1001"                            | "--latency"
-  negative_latency | "--latency -3"                              | "--latency"
-  wordy_latency    | "--latency far"                             | "--latency"
-  missing_latency  | "--latency"                                 | "--latency"
-  bad_cut          | "--cut s0@9..1"                             | "must look like s0, s0-r1"
-  bad_lie          | "--liar r0:fib"                             | "must look like r2:boast"
-  unknown_node     | "--cut s4"                                  | "there is no node s4"
-  unknown_far_node | "--cut s0-r4"                               | "there is no node r4"
-  unknown_liar     | "--liar r4:mute"                            | "there is no node r4"
-  unknown_entry    | "--follow 1000"                             | "there is no entry 1000"
-  repeated_liar    | "--liar r0:mute --liar r0:deny"             | "names r0 more than once"
-  short_detour     | "--senders 3 --receivers 5 --detour 15"     | "--detour must be at least 16 "
-  zero_detour      | "--detour 0"                                | "--detour must be at least 17 "
-  negative_detour  | "--detour -3"                               | "--detour must be at least 17 "
+table Mistake      | arguments: Str                                    | message: Str {
+  few_receivers    | "--max-liars 2"                                   | "--max-liars 2 needs at least 5 receivers"
+  no_liars         | "--max-liars 0"                                   | "--max-liars"
+  no_senders       | "--senders 0"                                     | "--senders"
+  high_loss        | "--loss 101"                                      | "--loss"
+  zero_latency     | "--latency 0..4"                                  | "--latency"
+  reversed_latency | "--latency 6..3"                                  | "--latency"
+  open_latency     | "--latency 5.."                                   | "--latency"
+  high_latency     | "--latency 1001"                                  | "--latency"
+  negative_latency | "--latency -3"                                    | "--latency"
+  wordy_latency    | "--latency far"                                   | "--latency"
+  missing_latency  | "--latency"                                       | "--latency"
+  bad_cut          | "--cut s0@9..1"                                   | "must look like s0, s0-r1"
+  bad_lie          | "--liar r0:fib"                                   | "must look like r2:boast"
+  unknown_node     | "--cut s4"                                        | "there is no node s4"
+  unknown_far_node | "--cut s0-r4"                                     | "there is no node r4"
+  unknown_liar     | "--liar r4:mute"                                  | "there is no node r4"
+  unknown_entry    | "--follow 1000"                                   | "there is no entry 1000"
+  repeated_liar    | "--liar r0:mute --liar r0:deny"                   | "names r0 more than once"
+  short_detour     | "--senders 3 --receivers 5 --detour 15"           | "--detour must be at least 16 "
+  zero_detour      | "--detour 0"                                      | "--detour must be at least 17 "
+  negative_detour  | "--detour -3"                                     | "--detour must be at least 17 "
   vast_lap         | "--senders 4294967296 --receivers 4294967296 --detour 9" | "at least 18446744073709551617 "
-  nobody_left      | "--cut r0 --cut r1 --cut r2 --liar r3:mute" | "every receiver is a liar or"
+  nobody_left      | "--cut r0 --cut r1 --cut r2 --liar r3:mute"       | "every receiver is a liar or"
+  nobody_lasts     | "--cut r0@900.. --cut r1 --cut r2 --liar r3:mute" | "every receiver is a liar or"
 }
 
 test "a wrong command line exits with 2" {
@@ -110,6 +111,13 @@ test "one entry can be followed past a lost send, a forger and a broken link" {
 
 // ---- How a run ends ----
 
+test "an empty stream is complete at once, and has no delay" {
+  outcome = tell("--entries 0")
+  expect shows(outcome, "Complete after 0 ticks.")
+  expect shows(outcome, "delay in ticks, mean / worst - -")
+  expect outcome == recorded("empty_stream")
+}
+
 test "a stream that got through is complete, though every sender has crashed" {
   outcome = tell("--cut s0@252.. --cut s1@252.. --cut s2@252.. --cut s3@252..")
   expect shows(outcome, "Complete after 256 ticks.")
@@ -131,6 +139,13 @@ test "a stream that didn't get through before its only sender crashed is stalled
   expect outcome == recorded("stalled_without_senders", exit_code: 1)
 }
 
+test "a sender that can't hear a quorum stalls a run whose stream got through" {
+  outcome = tell("--receivers 3 --liar r0:mute --cut s0-r1")
+  expect shows(outcome, "s0 discarded 0, keeps 1,000")
+  expect shows(outcome, "entries applied everywhere 1,000 1,000")
+  expect outcome == recorded("stalled_without_quorum", exit_code: 1)
+}
+
 test "a run gives up though its entry is still on its way" {
   outcome = tell("--latency 1000 --entries 1 --give-up 500 --follow 0")
   expect shows(outcome, "tick 0: s0 sends it to r0 (due at 1000)")
@@ -142,6 +157,14 @@ test "a run with too many liars exits with 3" {
   outcome = tell("--entries 8 --liar r0:boast --liar r1:boast")
   expect outcome.exit_code == 3
   expect outcome.stdout.contains("entry 0 was discarded before any honest receiver applied it.")
+}
+
+test "a stream gets past two liars, if the clusters allow for two" {
+  outcome =
+    tell("--receivers 5 --max-liars 2 --liar r0:mute --liar r4:erratic --loss 5 --entries 300")
+  expect shows(outcome, "Entries delivered (confirmed by at least 3 receivers): 300 of")
+  expect shows(outcome, "entries applied everywhere 300 300")
+  expect outcome == recorded("two_liars")
 }
 
 test "an early discard is unsafe, though the entry was to be applied in that tick" {
@@ -212,6 +235,12 @@ test "receivers that crash at different times are left out, and a later one is c
 
 // ---- Cuts ----
 
+test "a cut between two senders is accepted, and does nothing" {
+  outcome = tell("--cut s0-s1")
+  expect shows(outcome, "between clusters 2,052 0")
+  expect outcome == tell("") and outcome == recorded("cut_between_senders")
+}
+
 test "a cut spares an entry that's already on its way" {
   outcome = tell("--latency 8 --entries 1 --cut s0-r0@1..100 --follow 0")
   expect shows(outcome, "tick 8: r0 applies it")
@@ -254,6 +283,19 @@ test "far apart, each entry still crosses once, and no link is avoided" {
   outcome = tell("--latency 50 --detour 2000")
   expect outcome.exit_code == 0 and outcome.stdout.contains("\nLinks avoided: none\n")
   expect outcome.stdout.contains("copies between clusters               1,000      16,000\n")
+}
+
+test "far apart, each resend waits for a round trip" {
+  outcome = tell("--entries 2 --latency 20 --cut s0 --liar r1:forge --follow 0")
+  expect shows(outcome, "tick 43: s1 resends it to r1 (due at 63)")
+  expect shows(outcome, "tick 87: s2 resends it to r2 (due at 107)")
+  expect outcome == recorded("latency_resends")
+}
+
+test "a resend waits longer still if entries may queue" {
+  outcome = tell("--entries 300 --rate 100 --latency 40..60 --cut s0 --follow 0")
+  expect shows(outcome, "tick 146: s1 resends it to r1 (due at 196)")
+  expect outcome == recorded("latency_queued")
 }
 
 test "a fixed latency works with loss and repairs" {
