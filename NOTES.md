@@ -80,17 +80,17 @@ Each sender follows these alone, for every entry that it puts in flight, whoever
 are no new messages, and all to all takes no detours. A *link* joins one sender to one receiver, and
 a *lap* is senders × receivers.
 - An entry is *missed* if a quorum ever reported it overdue to that sender, and otherwise arrived.
-  That counts only for the link of the entry's first send, as that sender worked it out.
-- A sender counts entry p, in stream order, just before it puts entry p + 256, or any later one, in
-  flight. Entries that it never put in flight don't count.
-- It *avoids* a link while the last two entries counted for that link were both missed.
+  That's held only against the link of the entry's first send, as that sender worked it out.
+- A sender *weighs* entry p, in stream order, just before it puts entry p + 256, or any later one, in
+  flight. Entries that it never put in flight aren't weighed.
+- It *avoids* a link while the last two entries weighed for that link were both missed.
 - An entry's attempts keep their order of links, counted from 0. One that's numbered less than a lap
   is skipped, with no wait, if the sender avoids its link at that moment. Later ones never are.
 - The first attempt that isn't skipped is the entry's first send, in the traffic table and in
   `--follow`. Those after it are resends, with the same wait and quorum as any. So if the senders
   disagree, an entry may have several first sends, or none.
 - An entry whose number modulo N is less than a lap is a *trial*: its attempt 0 is never skipped.
-  Its resends skip as usual, and it counts like any other entry.
+  Its resends skip as usual, and it's weighed like any other entry.
 - N must be more than a lap. Any other N is refused with the least that's allowed.
 - However the run ends, each sender's row ends with its first sends and resends, lost or not. "Links
   avoided" has each link that's avoided at the end by any sender that's still counted. It

@@ -94,7 +94,7 @@ Senders don't usually learn that a node is dead, so each entry that falls to it 
 With `--detour N`, each sender learns by itself, and there are no new messages.
 
 - An entry is *missed* if a quorum ever reported it overdue. A sender avoids a link while the last
-  two entries that began on it were missed, counting each 256 entries later (src/experience.stet).
+  two entries that began on it were missed, weighing each 256 entries later (src/experience.stet).
 - It skips an attempt on such a link, and goes straight to the next. After one *lap* of attempts,
   which is senders × receivers, it skips no more (src/detour.stet).
 - A link may heal, so one lap of entries in every N are trials, which begin on their usual links. N
@@ -172,8 +172,8 @@ These are proved of each node, whatever messages it hears:
 - Apart from resends, a sender sends each entry of its own part once as it enters the window, unless
   it's delivered by then, and sends nothing else. The senders' parts differ by at most one entry,
   unless `--detour` has taught one of them of a miss. No sender has more than 256 entries in flight.
-- With `--detour`, a sender avoids a link exactly while the last two entries that it counted for
-  that link were missed. It counts each entry that it had in flight, just before it puts one that's
+- With `--detour`, a sender avoids a link exactly while the last two entries that it weighed for
+  that link were missed. It weighs each entry that it had in flight, just before it puts one that's
   256 or more later in flight. Within `--max-liars`, no entry is missed unless an honest receiver
   has reported it overdue.
 - A sender skips just the first lap's attempts on avoided links, apart from a trial's attempt 0. So
@@ -197,7 +197,7 @@ These are only tested:
   from 1 to 1000.
 - That each delay is equally likely, and that a run at `3..6` prints what it did before `--latency`,
   apart from the rules on who is counted.
-- That a missed entry counts for the link of its first send, and that a trial ends a detour around a
+- That a missed entry is weighed for the link of its first send, and that a trial ends a detour around a
   link that has healed.
 - That each liar tells the lie that it's named for, and how long an unfinished run takes to give up.
 - That each entry is recorded at the tick when it's applied, and that the printed ending, row

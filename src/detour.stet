@@ -33,7 +33,7 @@ pub spec fn first_unskipped(detours: Detours?, position: Position, from: Int) ->
   is_skipped = attempt < lap
     and (attempt > 0 or position % rules.period >= lap)
     and were_last_missed(
-      rules.experience.counted(),
+      rules.experience.weighed(),
       rotation.route(rules.clusters, position, attempt),
       2,
     )

@@ -11,7 +11,7 @@ fn avoiding(links: [Route]) -> Detours {
     detours.experience.note([Outcome { position, link, is_missed: true }])
   }
 
-  detours.experience.count_before(2 * links.size + window)
+  detours.experience.weigh_before(2 * links.size + window)
   detours
 }
 

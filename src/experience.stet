@@ -9,7 +9,7 @@ pub data Outcome { position: Position, link: Route, is_missed: Bool }
 pub type Experience {
   // Every outcome that it was ever told, for the proofs alone.
   pub readonly history: ProofOnly<List<Outcome>> = proof_only([]),
-  // The last of those, which are too recent to count.
+  // The last of those, which are too recent to weigh.
   recent: Deque<Outcome> = Deque(),
   // How many entries in a row each link has missed. A link whose last entry arrived isn't here.
   streaks: Map<Route, Size> = Map(),
@@ -17,9 +17,10 @@ pub type Experience {
   claim is_in_stream_order(@history)
   claim @recent.size <= @history.size
   claim every at, outcome in @recent { outcome == @history[@history.size - @recent.size + at] }
-  claim every link: Route { (@streaks.get(link) else 0) == streak(@counted(), link) }
+  claim every link: Route { (@streaks.get(link) else 0) == streak(@weighed(), link) }
 
-pub spec fn Experience.counted(self) -> [Outcome] {
+// The outcomes that are old enough to decide which links are avoided.
+pub spec fn Experience.weighed(self) -> [Outcome] {
   @history[..max(@history.size - @recent.size, 0)]
 }
 
@@ -45,15 +46,15 @@ pub spec fn were_last_missed(outcomes: [Outcome], link: Route, count: Int) -> Bo
   own.size >= count and every at in own.size - count..own.size { own[at].is_missed }
 }
 
-// True if every entry that's counted is at least a window before this one.
-pub spec fn Experience.counts_only_before(self, next: Int) -> Bool {
-  every outcome in @counted() { outcome.position + window <= next }
+// True if every entry that's weighed is at least a window before this one.
+pub spec fn Experience.has_weighed_only_before(self, next: Int) -> Bool {
+  every outcome in @weighed() { outcome.position + window <= next }
 }
 
-// True if all such entries are counted, and no others.
-pub spec fn Experience.counts_just_before(self, next: Int) -> Bool {
+// True if all such entries are weighed, and no others.
+pub spec fn Experience.has_weighed_exactly_before(self, next: Int) -> Bool {
   every at, outcome in @history {
-    (at < @counted().size) == (outcome.position + window <= next)
+    (at < @weighed().size) == (outcome.position + window <= next)
   }
 }
 
@@ -73,18 +74,18 @@ pub fn Experience.note(edit self, outcomes: [Outcome]) {
     before.position < outcome.position
   }
 
-  claim @history == old @history + outcomes and @counted() == (old self).counted()
+  claim @history == old @history + outcomes and @weighed() == (old self).weighed()
 
   for outcome in outcomes { @recent.push_back(outcome) }
   @history = proof_only(@history + outcomes)
 }
 
-// Counts the entries that are at least a window before the one that's about to be put in flight.
-// Senders discard an entry at different times, but this way they count it at the same point in the
+// Weighs the entries that are at least a window before the one that's about to be put in flight.
+// Senders discard an entry at different times, but this way they weigh it at the same point in the
 // stream, and so mostly agree on each entry's link.
-pub fn Experience.count_before(edit self, next: Position) {
+pub fn Experience.weigh_before(edit self, next: Position) {
   claim @history == old @history
-  claim if (old self).counts_only_before(next) { @counts_just_before(next) }
+  claim if (old self).has_weighed_only_before(next) { @has_weighed_exactly_before(next) }
 
   while @recent.first() is some(outcome) and outcome.position + window <= next {
     if outcome.is_missed {
@@ -98,7 +99,7 @@ pub fn Experience.count_before(edit self, next: Position) {
 }
 
 pub fn Experience.avoids(self, link: Route) -> Bool {
-  claim result == were_last_missed(@counted(), link, 2)
+  claim result == were_last_missed(@weighed(), link, 2)
 
   // No link is blamed for another's losses, or for none.
   claim if result {

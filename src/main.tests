@@ -176,7 +176,7 @@ test "an early discard is unsafe, though the entry was to be applied in that tic
 
 // ---- Who is counted ----
 
-test "a receiver is waited for until its crash really comes" {
+test "a receiver is counted until its crash really comes" {
   outcome = tell("--entries 8 --cut r3@0..100 --cut r3@9000..")
   expect outcome.exit_code == 0
   expect outcome.stdout.contains("r3  applied 8, has 8 on the register\n")

@@ -86,7 +86,7 @@ pub fn Options.scenario(self) -> Scenario {
     trial_period,
   }
 
-  check_has_witness(scenario)
+  check_has_counted_receiver(scenario)
   scenario
 }
 
@@ -104,10 +104,10 @@ fn check_trial_period(clusters: Clusters, period: Int) -> TrialPeriod {
   period
 }
 
-// With no receiver to wait for, a run would look complete though nobody had applied anything.
-fn check_has_witness(scenario: Scenario) {
+// With no counted receiver, a run would look complete though nobody had applied anything.
+fn check_has_counted_receiver(scenario: Scenario) {
   for id in 0..scenario.clusters.receivers {
-    if scenario.waits_for(:receiver(id), last_tick) { return }
+    if scenario.is_counted(:receiver(id), last_tick) { return }
   }
 
   fail invalid("every receiver is a liar or is cut off for good")

@@ -74,9 +74,9 @@ pub spec fn Scenario.is_out_of_reach(self, node: Node, now: Tick) -> Bool {
   }
 }
 
-// True if the node is counted after this many ticks. A run doesn't wait for a liar, or for a node
-// once it's cut off for good, as if it had crashed.
-pub fn Scenario.waits_for(self, node: Node, now: Tick) -> Bool {
+// True if the node is counted after this many ticks. A liar is left out, and so is a node once it's
+// cut off for good, as if it had crashed. This decides the ending, the rows and the delays.
+pub fn Scenario.is_counted(self, node: Node, now: Tick) -> Bool {
   claim result
     == (not (node is :receiver(id) and @names_liar(id)) and every cut in @cuts.all {
       cut.node != node or cut.other is not none or cut.healed is not none or now < cut.from

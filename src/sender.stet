@@ -50,10 +50,10 @@ pub type Sender {
     }
   }
 
-  // It learns of an entry once that's discarded, and counts none within a window of the next
+  // It learns of an entry once that's discarded, and weighs none within a window of the next
   // launch.
   claim @outcomes().all(outcome => outcome.position < @backlog.discarded)
-  claim if @detours is some(detours) { detours.experience.counts_only_before(@launched()) }
+  claim if @detours is some(detours) { detours.experience.has_weighed_only_before(@launched()) }
 
   claim if @detours is some(detours) { detours.clusters == @clusters }
   claim every method { @detours?.period == (old @detours)?.period }
@@ -133,16 +133,16 @@ pub fn Sender.tick(edit self, now: Tick) -> List<Outgoing> {
     detours?.period == (old @detours)?.period
       and if detours is some(rules) {
         rules.experience.history == (old self).outcomes()
-          and rules.experience.counts_just_before(position)
+          and rules.experience.has_weighed_exactly_before(position)
       }
   }
 
-  // Nothing is counted ahead of a launch that's yet to come.
+  // Nothing is weighed ahead of a launch that's yet to come.
   claim if (old @detours, @detours) is (some(before), some(after)) {
     if @launched() == old @launched() {
-      after.experience.counted() == before.experience.counted()
+      after.experience.weighed() == before.experience.weighed()
     } else {
-      after.experience.counts_just_before(@launched() - 1)
+      after.experience.has_weighed_exactly_before(@launched() - 1)
     }
   }
 
@@ -153,7 +153,7 @@ pub fn Sender.tick(edit self, now: Tick) -> List<Outgoing> {
       earlier => (old self).duty(earlier.position, earlier.attempt, :first)
     )
 
-    if edit @detours is some(detours) { detours.experience.count_before(position) }
+    if edit @detours is some(detours) { detours.experience.weigh_before(position) }
     flight = Flight.new(@detours, position, now)
     if @own_turn(flight) is some(send) { outgoing.push(send) }
     @flights.push(flight)
@@ -226,9 +226,9 @@ pub fn Sender.hear(edit self, receiver: Size, report: Report, now: Tick) -> List
       )
   }
 
-  // None of them counts yet, so it avoids the links that it did.
+  // None of them is weighed yet, so it avoids the links that it did.
   claim if (old @detours, @detours) is (some(before), some(after)) {
-    after.experience.counted() == before.experience.counted()
+    after.experience.weighed() == before.experience.weighed()
   }
 
   first_kept = @backlog.discarded

@@ -87,7 +87,7 @@ test "a sender that has seen a link miss twice makes the next attempt the first 
   var sender = learner(id, entries)
   _ = sender.miss([0, 1], [0, 16], 50)
 
-  // Entry 16 doesn't count until entry 272 is put in flight, so entry 256 still goes by s0-r0.
+  // Entry 16 isn't weighed until entry 272 is put in flight, so entry 256 still goes by s0-r0.
   sender.settle(16, 51)
   expect sender.tick(51).has(sent(entries[256], :first, 0)) == (id == 0)
   sender.settle(17, 52)
@@ -100,7 +100,7 @@ test "a sender that has seen a link miss twice makes the next attempt the first 
     == if id == 2 { [sent(entries[272], :resend, 2)] } else { [] }
 }
 
-test "a miss counts only for the first send's link, and a resend skips what's avoided by then" {
+test "a miss is weighed only for the first send's link, and a resend skips what's avoided by then" {
   // Entry 19 tries s3-r3, s0-r0 and then s1-r1.
   entries = stream(window + 17)
   var sender = learner(1, entries)
@@ -120,7 +120,7 @@ test "one receiver's complaints teach a sender nothing" {
   expect sender.avoided().is_empty()
 }
 
-test "entries that a lagging sender never put in flight don't count" {
+test "entries that a lagging sender never put in flight aren't weighed" {
   var sender = learner(0, stream(4 * window))
   _ = sender.miss([0, 1], [window - 32, window - 16], 50)
   sender.settle(3 * window, 51)

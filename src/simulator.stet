@@ -167,10 +167,10 @@ pub proof fn no_entry_is_lost(world: Simulator) {
 // applied it.
 spec fn Simulator.has_finished(self) -> Bool {
   (every id, sender in @senders {
-    if @scenario.waits_for(:sender(id), @now) { sender.backlog.discarded == @stream.size }
+    if @scenario.is_counted(:sender(id), @now) { sender.backlog.discarded == @stream.size }
   })
     and every id, receiver in @receivers {
-      if @scenario.waits_for(:receiver(id), @now) { receiver.replica.applied.size == @stream.size }
+      if @scenario.is_counted(:receiver(id), @now) { receiver.replica.applied.size == @stream.size }
     }
 }
 
@@ -213,15 +213,15 @@ pub fn Simulator.run(edit self) -> Ending {
     if (old self).has_lost_nothing() { world.has_lost_nothing() }
   }
 
-  // A run isn't called complete while a node that it waits for has any of the stream left to do.
+  // A run isn't called complete while a counted node has any of the stream left to do.
   claim every id, sender in @senders {
-    if result is :complete and @scenario.waits_for(:sender(id), @now) {
+    if result is :complete and @scenario.is_counted(:sender(id), @now) {
       sender.backlog.discarded == @stream.size
     }
   }
 
   claim every id, receiver in @receivers {
-    if result is :complete and @scenario.waits_for(:receiver(id), @now) {
+    if result is :complete and @scenario.is_counted(:receiver(id), @now) {
       receiver.replica.applied == @stream
     }
   }
@@ -287,13 +287,13 @@ fn Simulator.is_complete(self) -> Bool {
   claim result == @has_finished()
 
   for id, sender in @senders {
-    if sender.backlog.discarded != @stream.size and @scenario.waits_for(:sender(id), @now) {
+    if sender.backlog.discarded != @stream.size and @scenario.is_counted(:sender(id), @now) {
       return false
     }
   }
 
   for id, receiver in @receivers {
-    if receiver.replica.applied.size != @stream.size and @scenario.waits_for(:receiver(id), @now) {
+    if receiver.replica.applied.size != @stream.size and @scenario.is_counted(:receiver(id), @now) {
       return false
     }
   }
@@ -407,7 +407,7 @@ fn Simulator.send(edit self, from: Node, messages: [Outgoing]) {
       and (messages.has(outgoing) or (from is :receiver(id) and (old @scenario).names_liar(id)))
   }
 
-  // Each one's time is counted from the current tick.
+  // Each one's time runs from the current tick.
   claim before Network.send(_, _, _, tick) { tick == old @now }
   claim if (old self).has_drained_tick() { @has_drained_tick() }
 

@@ -16,7 +16,7 @@ fn completed(scenario: Scenario) -> Simulator {
   expect world.run() == :complete
   expect world.delivered() == scenario.entries
   for id, receiver in world.receivers {
-    if scenario.waits_for(:receiver(id), world.now) {
+    if scenario.is_counted(:receiver(id), world.now) {
       expect receiver.replica.applied == scenario.stream()
     }
   }
@@ -109,7 +109,7 @@ test "if only one receiver can be reached, the run stalls and the senders keep e
   expect world.receivers[0].replica.applied.size == 1 and world.delivered() == 0
 }
 
-test "a node that's stranded by broken links is waited for, so the run stalls" {
+test "a node that's stranded by broken links is counted, so the run stalls" {
   links = each("s0-r0 s0-r1 s0-r2", "r3-s0 r3-s1 r3-s2 r3-s3 r3-r0 r3-r1 r3-r2")
   var world = Simulator.new(Scenario { ..calm(8), cuts: cuts(links), give_up: 100 })
   expect world.run() == :stalled and world.delivered() == 8
@@ -406,7 +406,7 @@ fn outlast(siege: Siege, slack: Size? = none, latency: Latency = usual_latency) 
   }
 
   for id, receiver in world.receivers {
-    if scenario.waits_for(:receiver(id), world.now) {
+    if scenario.is_counted(:receiver(id), world.now) {
       expect receiver.replica.applied == world.stream
     }
   }

@@ -10,7 +10,7 @@ import ./traffic { Count, Kind, Traffic }
 
 pub fn describe(world: Simulator, ending: Ending, baseline: Baseline) -> Text {
   // The rows and both columns leave out the nodes that the run left out when it ended.
-  claim before Scenario.waits_for(scenario, _, tick) {
+  claim before Scenario.is_counted(scenario, _, tick) {
     scenario == world.scenario and tick == world.now
   }
 
@@ -48,7 +48,7 @@ fn verdict(world: Simulator, ending: Ending) -> Text {
 fn avoided_links(world: Simulator) -> Set<Route> {
   var links = Set<Route>()
   for id, sender in world.senders {
-    if sender.detours is some(detours) and world.scenario.waits_for(:sender(id), world.now) {
+    if sender.detours is some(detours) and world.scenario.is_counted(:sender(id), world.now) {
       links.extend(detours.experience.avoided())
     }
   }
@@ -113,7 +113,7 @@ fn node_table(world: Simulator) -> Text {
 
 fn label(world: Simulator, node: Node) -> Text {
   if world.scenario.lie_of(node) is some(lie) { return "{node} (liar: {lie.name})" }
-  if world.scenario.waits_for(node, world.now) { "{node}" } else { "{node} (cut off)" }
+  if world.scenario.is_counted(node, world.now) { "{node}" } else { "{node} (cut off)" }
 }
 
 fn traffic_table(traffic: Traffic) -> Text {
@@ -142,7 +142,7 @@ fn compared_delays(world: Simulator, baseline: Baseline) -> (List<Int>, List<Int
   // An entry is applied everywhere exactly when every counted receiver has applied it.
   claim every position in 0..world.scenario.entries {
     (position < result.0.size) == every id, receiver in world.receivers {
-      if world.scenario.waits_for(:receiver(id), world.now) {
+      if world.scenario.is_counted(:receiver(id), world.now) {
         position < receiver.replica.applied.size
       }
     }
@@ -150,7 +150,7 @@ fn compared_delays(world: Simulator, baseline: Baseline) -> (List<Int>, List<Int
 
   claim every position in 0..world.scenario.entries {
     (position < result.1.size) == every id, replica in baseline.replicas {
-      if world.scenario.waits_for(:receiver(id), world.now) { position < replica.applied.size }
+      if world.scenario.is_counted(:receiver(id), world.now) { position < replica.applied.size }
     }
   }
 

@@ -37,14 +37,14 @@ pub fn Timeline.delays(self, scenario: Scenario, ended: Tick) -> List<Int> {
   claim every position: Position {
     (position < result.size)
       == (position < scenario.entries and every id, ticks in @applied_at {
-        if scenario.waits_for(:receiver(id), ended) { position < ticks.size }
+        if scenario.is_counted(:receiver(id), ended) { position < ticks.size }
       })
   }
 
   // No counted receiver applied it later than its delay says, and one of them applied it just then.
   claim every position, delay in result {
     every id, ticks in @applied_at {
-      if scenario.waits_for(:receiver(id), ended) {
+      if scenario.is_counted(:receiver(id), ended) {
         ticks[position] <= scenario.commit_time(position) + delay
       }
     }
@@ -52,14 +52,14 @@ pub fn Timeline.delays(self, scenario: Scenario, ended: Tick) -> List<Int> {
 
   claim every position, delay in result {
     delay == 0 or any id, ticks in @applied_at {
-      scenario.waits_for(:receiver(id), ended)
+      scenario.is_counted(:receiver(id), ended)
         and ticks[position] == scenario.commit_time(position) + delay
     }
   }
 
   var delays = List.filled(scenario.entries, 0)
   for id, ticks in @applied_at {
-    if not scenario.waits_for(:receiver(id), ended) { continue }
+    if not scenario.is_counted(:receiver(id), ended) { continue }
 
     delays.truncate(ticks.size)
     for position, edit delay in delays {
