@@ -13,7 +13,7 @@ pub type Backlog {
   claim every at, entry in @kept { entry.position == @discarded + at }
 
 // However the liars lie, one honest receiver has applied everything that a sender has discarded.
-pub proof fn nothing_is_lost(backlog: Backlog, truths: [Truth]) {
+pub proof fn the_discarded_are_applied(backlog: Backlog, truths: [Truth]) {
   require could_be_true(truths, backlog.tally), backlog.discarded > 0
   claim any truth in truths { not truth.is_lying and truth.applied >= backlog.discarded }
 

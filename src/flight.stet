@@ -1,4 +1,4 @@
-// Decides when an entry that's on its way has been lost.
+// Decides when an entry that's on its way is missed, and so needs another attempt.
 import ./clusters { Clusters }
 import ./county { Position }
 import ./detour { Detours, first_unskipped, knows_no_miss, next_attempt }
@@ -35,7 +35,7 @@ pub fn Flight.outcome(self, clusters: Clusters) -> Outcome {
 pub spec fn Flight.is_overdue(self, patience: Int, now: Tick) -> Bool { now - @began > patience }
 
 // True if the entry is overdue, and with this receiver more have complained than could be lying.
-pub spec fn Flight.is_lost(
+pub spec fn Flight.reaches_quorum(
   self,
   clusters: Clusters,
   patience: Int,
@@ -58,7 +58,7 @@ pub spec fn Flight.follows_complaint(
 ) -> Bool {
   if not before.is_overdue(patience, now) { return identical(self, before) }
   if @first_attempt != before.first_attempt { return false }
-  if before.is_lost(clusters, patience, receiver, now) {
+  if before.reaches_quorum(clusters, patience, receiver, now) {
     return @attempt == first_unskipped(detours, @position, before.attempt + 1)
       and @began == now
       and @complainers.is_empty()
@@ -73,7 +73,7 @@ pub spec fn Flight.has_honest_witness(self, receiver: Size, liars: [Size]) -> Bo
   not liars.has(receiver) or any other in @complainers { not liars.has(other) }
 }
 
-// Whoever the liars are, it takes an honest receiver's complaint to make an entry lost.
+// Whoever the liars are, it takes an honest receiver's complaint to reach a quorum.
 pub proof fn an_honest_receiver_complained(
   flight: Flight,
   clusters: Clusters,
@@ -82,9 +82,9 @@ pub proof fn an_honest_receiver_complained(
   now: Tick,
   liars: [Size],
 ) {
-  require flight.is_lost(clusters, patience, receiver, now), liars.size <= clusters.max_liars
+  require flight.reaches_quorum(clusters, patience, receiver, now), liars.size <= clusters.max_liars
 
-  about flight.is_lost(clusters, patience, receiver, now),
+  about flight.reaches_quorum(clusters, patience, receiver, now),
     flight.has_honest_witness(receiver, liars)
   claim flight.has_honest_witness(receiver, liars)
 
@@ -104,7 +104,7 @@ pub fn Flight.complain(
   receiver: Size,
   now: Tick,
 ) -> Bool {
-  claim result == (old self).is_lost(clusters, patience, receiver, now)
+  claim result == (old self).reaches_quorum(clusters, patience, receiver, now)
   claim (@attempt > old @attempt) == result and @position == old @position
   claim if knows_no_miss(detours) { @attempt == old @attempt + Int(result) }
   claim @is_missed() == (result or (old self).is_missed())

@@ -6,9 +6,9 @@ import ./summary
 
 // A wrong command line exits with 2.
 table exit_code(ending: Ending) -> u8 {
-  :complete    => 0
-  :stalled     => 1
-  :betrayed(_) => 3
+  :complete  => 0
+  :stalled   => 1
+  :unsafe(_) => 3
 }
 
 fn main() -> u8 {

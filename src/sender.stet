@@ -1,5 +1,5 @@
 // The rules that each node in the county's cluster follows. Every sender watches every entry, so
-// the next in line can take over a lost one without the senders talking to each other.
+// the next in line can take over a missed one without the senders talking to each other.
 import ./backlog { Backlog }
 import ./clusters { Clusters }
 import ./county { Entry, Position }
@@ -190,7 +190,8 @@ pub fn Sender.hear(edit self, receiver: Size, report: Report, now: Tick) -> List
       }
   }
 
-  // It resends just the entries that this report shows to be lost, each once, and only in its turn.
+  // It resends just the entries for which this report completes a quorum of complaints, each once,
+  // and only in its turn.
   claim result == (old @flights).last_items(@flights.size)
     .flat_map(flight => @resend(flight, receiver, report, now))
 
@@ -252,8 +253,8 @@ pub fn Sender.hear(edit self, receiver: Size, report: Report, now: Tick) -> List
       == remaining[..at].flat_map(flight => settled.resend(flight, receiver, report, now))
 
     if not report.lacks(@flights[at].position) { continue }
-    is_lost = @flights[at].complain(@clusters, @patience, @detours, receiver, now)
-    if is_lost and @own_turn(@flights[at]) is some(resend) { outgoing.push(resend) }
+    is_missed = @flights[at].complain(@clusters, @patience, @detours, receiver, now)
+    if is_missed and @own_turn(@flights[at]) is some(resend) { outgoing.push(resend) }
   }
 
   @copies_sent += outgoing.size
@@ -267,8 +268,9 @@ spec fn Sender.resend(
   report: Report,
   now: Tick,
 ) -> [Outgoing] {
-  is_lost = report.lacks(flight.position) and flight.is_lost(@clusters, @patience, receiver, now)
-  if is_lost
+  is_missed =
+    report.lacks(flight.position) and flight.reaches_quorum(@clusters, @patience, receiver, now)
+  if is_missed
       and Size.of(first_unskipped(@detours, flight.position, flight.attempt + 1)) is some(next) {
     @duty(flight.position, next, :resend)
   } else {

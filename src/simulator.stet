@@ -1,6 +1,6 @@
 // Runs both clusters on the simulated network, one tick at a time.
 import random { Rng }
-import ./backlog { nothing_is_lost }
+import ./backlog { the_discarded_are_applied }
 import ./clusters { Node }
 import ./county { Entry, Position }
 import ./message { Message, Outgoing }
@@ -17,7 +17,7 @@ pub type Ending =
   | complete
   | stalled
   // A sender discarded this entry before any honest receiver applied it. That takes too many liars.
-  | betrayed(Position)
+  | unsafe(Position)
 
 pub type Simulator {
   pub readonly scenario: Scenario,
@@ -120,18 +120,18 @@ pub proof fn only_the_stream_is_applied(world: Simulator) {
 }
 
 // True if a sender has discarded the entry, and no honest receiver has applied it.
-spec fn Simulator.has_lost(self, position: Position) -> Bool {
+spec fn Simulator.has_discarded_early(self, position: Position) -> Bool {
   @senders.any(sender => position < sender.backlog.discarded) and every id, receiver in @receivers {
     @scenario.names_liar(id) or position >= receiver.replica.applied.size
   }
 }
 
-spec fn Simulator.has_lost_nothing(self) -> Bool {
-  every position: Position { not @has_lost(position) }
+spec fn Simulator.is_safe(self) -> Bool {
+  every position: Position { not @has_discarded_early(position) }
 }
 
 // At every moment of a run, an honest receiver has applied all that any sender has discarded.
-pub proof fn no_entry_is_lost(world: Simulator) {
+pub proof fn nothing_is_discarded_early(world: Simulator) {
   require world.scenario.has_few_liars()
   claim every sender in world.senders {
     any id, receiver in world.receivers {
@@ -158,7 +158,7 @@ pub proof fn no_entry_is_lost(world: Simulator) {
   } by {
     if sender.backlog.discarded > 0 {
       // Its last discarded entry had a quorum, and so a true confirmation.
-      nothing_is_lost(sender.backlog, truths)
+      the_discarded_are_applied(sender.backlog, truths)
     }
   }
 }
@@ -176,7 +176,7 @@ spec fn Simulator.has_finished(self) -> Bool {
 
 pub fn Simulator.new(scenario: Scenario, follow: Position? = none) -> Simulator {
   claim result.scenario == scenario and result.stream == scenario.stream()
-  claim result.has_lost_nothing()
+  claim result.is_safe()
 
   clusters = scenario.clusters
   wait = patience(clusters, scenario.latency, scenario.entries, scenario.rate)
@@ -200,17 +200,17 @@ pub fn Simulator.run(edit self) -> Ending {
   claim never uses Network.send except [Simulator.send]
   claim never uses Network.take_arrivals except [Simulator.step]
 
-  // It takes more liars than the clusters allow for to lose an entry.
-  claim if @scenario.has_few_liars() { result is not :betrayed(_) }
+  // It takes more liars than the clusters allow for to make a run unsafe.
+  claim if @scenario.has_few_liars() { result is not :unsafe(_) }
 
-  // However many lie, a run is called unsafe exactly if it has lost an entry.
-  claim if result is :betrayed(position) { @has_lost(position) }
-  claim if (old self).has_lost_nothing() and result is not :betrayed(_) { @has_lost_nothing() }
+  // However many lie, a run is called unsafe exactly if an entry was discarded early.
+  claim if result is :unsafe(position) { @has_discarded_early(position) }
+  claim if (old self).is_safe() and result is not :unsafe(_) { @is_safe() }
 
-  // Once an entry is lost nothing more is delivered, so no receiver can hide that by catching up.
+  // After an early discard nothing more arrives, so no receiver can hide it by catching up.
   claim never uses Receiver.hear except [Simulator.deliver]
   claim before Simulator.deliver(world, _) {
-    if (old self).has_lost_nothing() { world.has_lost_nothing() }
+    if (old self).is_safe() { world.is_safe() }
   }
 
   // A run isn't called complete while a counted node has any of the stream left to do.
@@ -249,8 +249,8 @@ pub fn Simulator.run(edit self) -> Ending {
 
     before = @work_done()
     @step()
-    proof if @scenario.has_few_liars() { no_entry_is_lost(self) }
-    if @delivered() > @best_honest_progress() { return :betrayed(@best_honest_progress()) }
+    proof if @scenario.has_few_liars() { nothing_is_discarded_early(self) }
+    if @delivered() > @best_honest_progress() { return :unsafe(@best_honest_progress()) }
 
     idle_ticks = if @work_done() > before { 0 } else { idle_ticks + 1 }
   }
@@ -313,14 +313,14 @@ fn Simulator.step(edit self) {
 
   @commit_due_entries()
   for envelope in @network.take_arrivals(@now) {
-    invariant if (old self).has_lost_nothing() { @has_lost_nothing() }
+    invariant if (old self).is_safe() { @is_safe() }
     invariant @has_drained_tick()
 
     before = @progress(envelope.to)
     @deliver(envelope)
     has_discarded = envelope.to is :sender(_) and @progress(envelope.to) > before
 
-    // A lost entry ends the run. A later arrival could hide the loss, so the rest are dropped.
+    // An early discard ends the run. A later arrival could hide it, so the rest are dropped.
     if has_discarded and @progress(envelope.to) > @best_honest_progress() { break }
   }
 

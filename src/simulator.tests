@@ -175,10 +175,10 @@ test "what the liar and one honest receiver confirmed still reaches the others" 
   expect world.sent(:repair) == 2 and world.sent(:resend) == 0
 }
 
-test "two liars lose an entry, unless the clusters allow for two" {
+test "two liars make a run unsafe, unless the clusters allow for two" {
   liars = [Liar { receiver: 0, lie: :boast }, Liar { receiver: 1, lie: :boast }]
   var world = Simulator.new(Scenario { ..calm(96), liars })
-  expect world.run() == :betrayed(0)
+  expect world.run() == :unsafe(0)
 
   clusters = Clusters { senders: 4, receivers: 5, max_liars: 2 }
   _ = completed(Scenario { ..calm(96), liars, clusters })

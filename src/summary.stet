@@ -29,7 +29,7 @@ fn verdict(world: Simulator, ending: Ending) -> Text {
   headline = match ending {
     :complete => "Complete after {elapsed}."
     :stalled => "Gave up after {elapsed}, with no progress for {ticks(world.scenario.give_up)}."
-    :betrayed(position) => {
+    :unsafe(position) => {
       "UNSAFE after {elapsed}: entry {position} was discarded before any honest receiver applied it."
     }
   }

@@ -1,5 +1,5 @@
 // What the nodes assume about time. If it's wrong, they send more than they need to, but no entry
-// is lost.
+// is discarded early.
 import ./clusters { Clusters, Positive }
 import ./latency { Latency, peer_latency, usual_latency }
 import ./report { window }
