@@ -66,10 +66,10 @@ None.
 ## Rules of `--latency A..B`
 - Each entry or report between the clusters takes from A to B ticks, with each equally likely. `N`
   means `N..N`, and the default is `3..6`. Anything but 1 ≤ A ≤ B ≤ 1000 is refused.
-- A sender can't tell a slow entry from a lost one, so it waits just as long in runs with faults.
-- An entry is overdue once an attempt is more than senders + 17 ticks old. That's the *usual wait*.
-  It's never shortened, and is lengthened only if an honest report could come later than that about
-  an entry that's merely on its way. The wait is then as long as such a report can take:
+- A sender can't tell a slow entry from a lost one, so its patience is the same in runs with faults.
+- An entry is overdue once an attempt is older than the sender's *patience*. The usual patience is
+  senders + 17 ticks. It's never shortened, and is lengthened only if an honest report could come
+  later than that about an entry that's merely on its way. It's then as long as that can take:
   - That's 2B + 1 ticks.
   - It's senders − 1 + B − A more if there are several senders and entries may queue, since they
     then put an entry in flight at different ticks. Entries may queue if there are more than 256,
@@ -87,7 +87,7 @@ a *lap* is senders × receivers.
 - An entry's attempts keep their order of links, counted from 0. One that's numbered less than a lap
   is skipped, with no wait, if the sender avoids its link at that moment. Later ones never are.
 - The first attempt that isn't skipped is the entry's first send, in the traffic table and in
-  `--follow`. Those after it are resends, with the same wait and quorum as any. So if the senders
+  `--follow`. Those after it are resends, with the same patience and quorum as any. So if the senders
   disagree, an entry may have several first sends, or none.
 - An entry whose number modulo N is less than a lap is a *trial*: its attempt 0 is never skipped.
   Its resends skip as usual, and it's weighed like any other entry.

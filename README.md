@@ -45,7 +45,7 @@ if an entry was discarded that no honest receiver had applied.
 
 The nodes do no input or output. src/simulator.stet carries their messages over src/network.stet.
 
-## Distance
+## Latency
 
 With `--latency A..B`, each entry or report between the clusters takes from A to B ticks, in both
 protocols. A and B are from 1 to 1000, `--latency N` means `N..N`, and the default is `3..6`.
@@ -59,7 +59,7 @@ are in flight, which all to all doesn't have to wait for.
 | `--latency 40..60` | 123.9 | 52.3 |
 | `--latency 1000` | 3840.2 | 1000.0 |
 
-Distance isn't a fault, so it causes no resends. A sender keeps its usual wait before a resend,
+Latency isn't a fault, so it causes no resends. A sender keeps its usual *patience* before a resend,
 which is 21 ticks with four senders, unless that could resend an entry that's merely on its way.
 With the other settings at their defaults, that's when B is 11 or more. It then waits for about a
 round trip (src/timing.stet). NOTES.md has the exact rule.
@@ -150,7 +150,7 @@ These are proved of whole runs, with the real nodes, network and liars (src/simu
   each among the receivers after 1 or 2. It comes off the network at just that tick, if the run
   lasts that long. All to all's copies are due within the same A to B ticks, but that they all
   arrive then is only tested.
-- Each sender's wait before a resend is set to at least senders + 17 ticks, and to just that at
+- Each sender's patience is set to at least senders + 17 ticks, and to just that at
   `3..6`.
 - A run ends as unsafe exactly if, at any moment, a sender has discarded an entry that no honest
   receiver has applied.
@@ -193,7 +193,7 @@ These are only tested:
   runs leave only avoided links, with senders that disagree about them.
 - That a sender waits long enough, so that each entry crosses just once if nothing goes wrong, or if
   liars within `--max-liars` only report false gaps. That every sender and link then really carries
-  an even share. That `--detour` changes no message in those runs. The wait is tested at latencies
+  an even share. That `--detour` changes no message in those runs. The patience is tested at latencies
   from 1 to 1000.
 - That each delay is equally likely, and that a run at `3..6` prints what it did before `--latency`,
   apart from the rules on who is counted.

@@ -22,7 +22,7 @@ test "it meets the same broken links, and never makes up for an outage" {
   expect delays.size == 20
 }
 
-test "it has the scenario's latency, and distance loses nothing" (latency: Latency) {
+test "it has the scenario's latency, which loses nothing" (latency: Latency) {
   (traffic, delays) = measure(Scenario { ..calm(10), latency })
   expect traffic.total(:between_clusters) == Count { messages: 160, bytes: 160 * 304 }
   expect delays.size == 10 and delays.all(delay => delay <= latency.slowest)

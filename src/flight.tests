@@ -1,26 +1,26 @@
-import ./samples { four_by_four, usual_wait }
+import ./samples { four_by_four, usual_patience }
 
 test "one receiver's complaints never begin an attempt" {
   var flight = Flight.new(none, 0, 0)
   for now in 0..200 {
-    expect not flight.complain(four_by_four, usual_wait, none, 3, now)
+    expect not flight.complain(four_by_four, usual_patience, none, 3, now)
   }
 }
 
 test "complaints count only once the entry is overdue, and only for one attempt" {
   var flight = Flight.new(none, 0, 100)
   for receiver in 0..4 {
-    expect not flight.complain(four_by_four, usual_wait, none, receiver, 121)
+    expect not flight.complain(four_by_four, usual_patience, none, receiver, 121)
   }
 
-  expect not flight.complain(four_by_four, usual_wait, none, 0, 122)
-  expect flight.complain(four_by_four, usual_wait, none, 1, 122)
+  expect not flight.complain(four_by_four, usual_patience, none, 0, 122)
+  expect flight.complain(four_by_four, usual_patience, none, 1, 122)
 
   for receiver in 0..4 {
-    expect not flight.complain(four_by_four, usual_wait, none, receiver, 143)
+    expect not flight.complain(four_by_four, usual_patience, none, receiver, 143)
   }
 
-  expect not flight.complain(four_by_four, usual_wait, none, 2, 144)
-  expect flight.complain(four_by_four, usual_wait, none, 1, 144)
+  expect not flight.complain(four_by_four, usual_patience, none, 2, 144)
+  expect flight.complain(four_by_four, usual_patience, none, 1, 144)
   expect flight.attempt == 2
 }

@@ -266,7 +266,7 @@ test "asking for the usual latency changes nothing" {
   expect outcome.exit_code == 0 and tell("{arguments} --latency 3..6") == outcome
 }
 
-test "clusters that are nearer keep the usual wait before a resend" {
+test "clusters that are nearer keep the usual patience before a resend" {
   outcome = tell("--latency 1..2 --entries 1 --cut s0 --follow 0")
   expect shows(outcome, "tick 23: s1 resends it to r1 (due at 24)")
   expect outcome == recorded("latency_nearer")

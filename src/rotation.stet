@@ -1,12 +1,14 @@
 // Who sends each entry to whom. Every sender works this out alone, and gets the same answer.
+// A round is one turn of each sender. A lap is one round for each receiver, and tries every link.
 import ./clusters { Clusters }
 import ./county { Position }
 
 pub data Route { sender: Size, receiver: Size }
 
-// Attempt 0 is an entry's first sending. The senders take the entries in turn, and each moves on to
-// the next receiver every time. A resend moves on to the next sender and the next receiver. After
-// each lap of the senders the receivers shift by one, so that every pair is tried in the end.
+// An entry's attempts are numbered from 0, including any that a detour skips. The senders take the
+// entries in turn, and each moves on to the next receiver every time. Each further attempt moves on
+// to the next sender and the next receiver. After each round the receivers shift by one, so that
+// every link is tried in the end.
 pub fn route(clusters: Clusters, position: Position, attempt: Size) -> Route {
   claim result.sender < clusters.senders and result.receiver < clusters.receivers
 
@@ -24,7 +26,7 @@ pub proof fn shares_are_even(clusters: Clusters, one: Size, other: Size, entries
   require one < clusters.senders, other < clusters.senders
   claim share_of(clusters, one, entries) <= share_of(clusters, other, entries) + 1
 
-  // Each gets one entry for every whole lap of the senders, and at most one from the last lap.
+  // Each gets one entry for every whole round, and at most one from the last round.
   exact_share(clusters, one, entries)
   exact_share(clusters, other, entries)
 }
@@ -48,7 +50,7 @@ pub proof fn every_link_is_tried(clusters: Clusters, position: Position, laps: S
     route(clusters, position, Size(attempt)) == link
   }
 
-  // The turn within a round of the senders picks the sender, and then the round picks the receiver.
+  // The turn within a round picks the sender, and then the round picks the receiver.
   turn = (link.sender - position).floor_mod(clusters.senders)
   round = (link.receiver - receiver_steps(clusters, position) - turn).floor_mod(clusters.receivers)
   attempt = (laps * clusters.receivers + round) * clusters.senders + turn
@@ -57,7 +59,7 @@ pub proof fn every_link_is_tried(clusters: Clusters, position: Position, laps: S
   prove route(clusters, position, Size(attempt)).receiver == link.receiver
 }
 
-// One step for each whole lap of the senders, and one for each turn in the current lap.
+// One step for each whole round, and one for each turn in the current round.
 fn receiver_steps(clusters: Clusters, turns: Size) -> Int {
   turns / clusters.senders + turns % clusters.senders
 }

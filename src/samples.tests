@@ -18,7 +18,7 @@ pub fn stream(size: Size) -> List<Entry> {
 pub const four_by_four = Clusters { senders: 4, receivers: 4, max_liars: 1 }
 
 // The patience of those clusters at the usual latency.
-pub const usual_wait = 21
+pub const usual_patience = 21
 
 pub fn calm(entries: Size) -> Scenario {
   Scenario { clusters: four_by_four, entries, rate: 4, seed: 1, give_up: 5000 }

@@ -1,7 +1,7 @@
-import ./samples { four_by_four, stream, usual_wait }
+import ./samples { four_by_four, stream, usual_patience }
 
 fn sender_with(id: Size, entries: [Entry]) -> Sender {
-  var sender = Sender.new(four_by_four, usual_wait, id)
+  var sender = Sender.new(four_by_four, usual_patience, id)
   for entry in entries { sender.commit(entry) }
   sender
 }
@@ -73,7 +73,7 @@ fn Sender.avoided(self) -> List<rotation.Route> {
 
 // A sender with one window in flight, which takes detours.
 fn learner(id: Size, entries: [Entry]) -> Sender {
-  var sender = Sender.new(four_by_four, usual_wait, id, 1000)
+  var sender = Sender.new(four_by_four, usual_patience, id, 1000)
   for entry in entries { sender.commit(entry) }
   _ = sender.tick(0)
   sender

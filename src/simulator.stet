@@ -11,7 +11,7 @@ import ./sender { Sender }
 import ./story { Story }
 import ./tally { Truth }
 import ./timeline { Timeline }
-import ./timing { Tick, patience }
+import ./timing { Tick }
 
 pub type Ending =
   | complete
@@ -37,10 +37,10 @@ pub type Simulator {
     sender.id == id and sender.backlog.tally.clusters == @scenario.clusters
   }
 
-  // Every sender waits as long as the scenario's settings call for.
+  // Every sender has the patience that the scenario's settings call for.
   claim every sender in @senders {
     sender.patience
-      == patience(@scenario.clusters, @scenario.latency, @scenario.entries, @scenario.rate)
+      == timing.patience(@scenario.clusters, @scenario.latency, @scenario.entries, @scenario.rate)
   }
 
   // The network has the latency that was asked for, and no message is left behind past its tick.
@@ -179,14 +179,14 @@ pub fn Simulator.new(scenario: Scenario, follow: Position? = none) -> Simulator 
   claim result.is_safe()
 
   clusters = scenario.clusters
-  wait = patience(clusters, scenario.latency, scenario.entries, scenario.rate)
+  patience = timing.patience(clusters, scenario.latency, scenario.entries, scenario.rate)
   Simulator {
     scenario,
     stream: scenario.stream(),
     network: scenario.network(),
     senders: List.filled_by(
       clusters.senders,
-      id => Sender.new(clusters, wait, id, scenario.trial_period),
+      id => Sender.new(clusters, patience, id, scenario.trial_period),
     ),
     receivers: List.filled_by(clusters.receivers, id => Receiver.new(clusters, id)),
     timeline: Timeline.new(clusters.receivers),

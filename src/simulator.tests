@@ -291,7 +291,7 @@ test "detours change no message while the links are sound, despite false gaps" (
   expect_no_change(scenario, period_for(scenario.clusters, slack))
 }
 
-test "distance causes no resend and no detour, even where the usual wait is just too short" {
+test "latency causes no resend and no detour, even where the usual patience is just too short" {
   set_time_limit(120s)
   (latency, senders, rate) = each(
     (ticks(9, 9), 1, 4),
@@ -310,7 +310,7 @@ test "distance causes no resend and no detour, even where the usual wait is just
   world = completed(scenario)
   expect world.sent(:first) == 3 * window and world.sent(:resend) == 0
 
-  // At the greatest distance, each window takes over 2,000 ticks.
+  // At the greatest latency, each window takes over 2,000 ticks.
   expect_no_change(Scenario { ..scenario, give_up: 7000 }, 2000)
 }
 

@@ -11,9 +11,11 @@ pub const last_tick: Tick = 1 << 56
 pub type Distance = between_clusters | inside_cluster
 
 // How long after an attempt begins a gap may only mean that the entry is still on its way. That's
-// the usual wait, unless the clusters are so far apart that it could resend what was never lost.
+// the usual patience, unless the clusters are so far apart that it could resend what was never
+// lost.
 pub fn patience(clusters: Clusters, latency: Latency, entries: Size, rate: Positive) -> Int {
-  // The usual wait is never shortened, and is kept at the usual latency and at any that's near it.
+  // The usual patience is never shortened, and is kept at the usual latency and at any that's near
+  // it.
   claim result >= clusters.senders + 17
   claim if 3 * latency.slowest - latency.fastest <= 17 { result == clusters.senders + 17 }
 
@@ -24,9 +26,9 @@ pub fn patience(clusters: Clusters, latency: Latency, entries: Size, rate: Posit
 
   // Each receiver reports to one sender at a time, so one sender may hear of progress this much
   // later than another does. If entries queue, it puts them in flight that much later too.
-  rounds = clusters.senders - 1
-  may_queue = entries > window and window / rate < round_trip(latency) + rounds
-  skew = if may_queue and clusters.senders > 1 { rounds + latency.spread() } else { 0 }
+  report_lag = clusters.senders - 1
+  may_queue = entries > window and window / rate < round_trip(latency) + report_lag
+  skew = if may_queue and clusters.senders > 1 { report_lag + latency.spread() } else { 0 }
 
   // A receiver last reports a gap on the tick before the entry reaches it.
   max(usual, round_trip(latency) - 1 + skew)

@@ -3,12 +3,12 @@ import ./samples { four_by_four, ticks }
 // The round trip takes up to 14 ticks, and four senders may be up to 7 apart.
 expect patience(four_by_four, usual_latency, 1000, each(4, 1000)) == 21
 
-test "the usual wait is kept wherever it's long enough" {
+test "the usual patience is kept wherever it's long enough" {
   expect patience(four_by_four, each(ticks(1, 1), ticks(1, 6), ticks(8, 8)), 1000, 1000) == 21
   expect patience(four_by_four, each(ticks(1, 10), ticks(10, 10)), 1000, 4) == 21
 }
 
-test "further apart, the wait is as long as a report of an entry on its way can take" {
+test "further apart, the patience is as long as a report of an entry on its way can take" {
   expect patience(four_by_four, ticks(11, 11), 1000, 4) == 23
   expect patience(four_by_four, ticks(1, 1000), 1, 4) == 2001
 }

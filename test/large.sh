@@ -11,7 +11,7 @@ grep -Eq '^copies between clusters +500,000 +8,000,000$' calm
 grep -q '^Links avoided: s0$' detour
 grep -Eq '^  resends +1,064 ' detour
 
-# At the greatest distance, with the senders out of step, each entry still crosses once.
+# At the greatest latency, with the senders out of step, each entry still crosses once.
 "$PROGRAM" --entries 50000 --latency 1..1000 > far
 grep -Eq '^copies between clusters +50,000 +800,000$' far
 
