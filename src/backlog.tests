@@ -12,7 +12,7 @@ fn backlog_of(entries: [Entry]) -> Backlog {
 test "a receiver that claims everything discards nothing by itself" {
   entries = stream(3)
   var backlog = backlog_of(entries)
-  backlog.confirm(each(0..4), 1 << 56)
+  backlog.confirm(each(0..4), Size.largest())
   expect backlog.discarded == 0 and backlog.get(0) == entries[0]
 }
 

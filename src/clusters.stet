@@ -1,6 +1,8 @@
 // What every node knows about the two clusters before the stream begins.
 
-pub type Positive = Int where 1 <= it <= 1 << 56  // Any Size but 0.
+// Any Size but 0. The bound is `Size.largest()`, written as a number because the command line's
+// help and errors can only describe a plain range.
+pub type Positive = Int where 1 <= it <= 1 << 56
 
 pub data Clusters {
   senders: Positive,

@@ -24,7 +24,7 @@ fn Detours.skips(self, position: Position, attempt: Size) -> Bool {
 }
 
 pub spec fn first_unskipped(detours: Detours?, position: Position, from: Int) -> Int {
-  decreases (1 << 56) - from
+  decreases Size.largest() - from
   claim result >= from
 
   rules = detours else return from

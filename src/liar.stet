@@ -31,7 +31,7 @@ pub Liar is FromText {
   }
 }
 
-const highest_progress: Size = 1 << 56
+const highest_progress: Size = Size.largest()
 
 // Returns what the liar sends in place of the truth, if it sends anything.
 pub fn Lie.distort(self, truth: Message, edit rng: Rng) -> Message? {

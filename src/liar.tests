@@ -11,7 +11,7 @@ fn told(lie: Lie, truth: Message) -> Message? {
 }
 
 test "a boaster confirms everything, and passes nothing on" {
-  expect told(:boast, true_report) is some(:report(said)) and said.progress == 1 << 56
+  expect told(:boast, true_report) is some(:report(said)) and said.progress == Size.largest()
   expect told(:boast, true_entry()) is none
 }
 

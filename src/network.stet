@@ -5,8 +5,8 @@ import ./clusters { Node }
 import ./cut_index { CutIndex }
 import ./latency { Latency, peer_latency }
 import ./message { Message, Outgoing }
-import ./timing { Distance, Tick }
-import ./traffic { Traffic }
+import ./timing { Tick }
+import ./traffic { Distance, Traffic }
 
 pub type Percent = Int where 0 <= it <= 100
 
@@ -74,7 +74,7 @@ pub fn Network.send(edit self, from: Node, outgoing: Outgoing, now: Tick) -> ign
   // Nothing is sent into a tick that has already begun.
   claim if (old self).is_clear_before(now + 1) { @is_clear_before(now + 1) }
 
-  // Distance loses nothing.
+  // Apart from `--loss`, a message is lost exactly if a cut blocks its link, whatever the latency.
   claim if @loss == 0 {
     (result is none) == @cuts.all.any(cut => cut.blocks(from, outgoing.to, now))
   }

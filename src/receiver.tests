@@ -64,6 +64,6 @@ test "a peer's gaps are filled, even with entries that still wait, once a share 
 
 test "a peer that claims the highest possible progress gets nothing" {
   var receiver = Receiver.new(four_by_four, 2)
-  boast = Report { progress: 1 << 56, gaps: [true; window] }
+  boast = Report { progress: Size.largest(), gaps: [true; window] }
   expect receiver.hear(:receiver(0), :report(boast)).is_empty()
 }

@@ -44,7 +44,7 @@ pub proof fn every_link_is_tried(clusters: Clusters, position: Position, laps: S
   spec lap = clusters.senders * clusters.receivers
 
   require link.sender < clusters.senders, link.receiver < clusters.receivers
-  require (laps + 1) * clusters.senders * clusters.receivers <= 1 << 56
+  require (laps + 1) * clusters.senders * clusters.receivers <= Size.largest()
 
   claim any attempt in laps * lap..(laps + 1) * lap {
     route(clusters, position, Size(attempt)) == link

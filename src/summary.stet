@@ -5,8 +5,7 @@ import ./clusters { Clusters, Node }
 import ./rotation { Route }
 import ./scenario { Scenario }
 import ./simulator { Ending, Simulator }
-import ./timing { Distance }
-import ./traffic { Count, Kind, Traffic }
+import ./traffic { Count, Distance, Kind, Traffic }
 
 pub fn describe(world: Simulator, ending: Ending, baseline: Baseline) -> Text {
   // The rows and both columns leave out the nodes that the run left out when it ended.

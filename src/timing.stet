@@ -6,9 +6,7 @@ import ./report { window }
 
 pub type Tick = Size
 
-pub const last_tick: Tick = 1 << 56
-
-pub type Distance = between_clusters | inside_cluster
+pub const last_tick: Tick = Size.largest()
 
 // How long after an attempt begins a gap may only mean that the entry is still on its way. That's
 // the usual patience, unless the clusters are so far apart that it could resend what was never

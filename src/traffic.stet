@@ -1,12 +1,13 @@
 // Counts what's sent over the network.
 import ./message { Message }
 import ./report { window }
-import ./timing { Distance }
 
 // Messages are never encoded, so these sizes are nominal.
 const position_bytes = 8
 const change_bytes = 200
 const certificate_bytes = 96
+
+pub type Distance = between_clusters | inside_cluster
 
 pub table Kind | title: Str           | distance: Distance {
   first        | "first sends"        | :between_clusters
