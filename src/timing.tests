@@ -1,6 +1,6 @@
 import ./samples { four_by_four, ticks }
 
-// The round trip takes up to 14 ticks, and four senders may be up to 7 apart.
+// The round trip takes up to 14 ticks, and it allows 7 more for four senders.
 expect patience(four_by_four, usual_latency, 1000, each(4, 1000)) == 21
 
 test "the usual patience is kept wherever it's long enough" {
