@@ -11,14 +11,15 @@ pub data Cut {
   healed: Tick? = none,
 }
 
-// A cut works in both directions.
-pub fn Cut.blocks(self, a: Node, b: Node, now: Tick) -> Bool {
+// These two define what a cut means, for claims and tests. A run asks src/cut_index.stet instead,
+// which is proved to give the same answers. A cut works in both directions.
+pub spec fn Cut.blocks(self, a: Node, b: Node, now: Tick) -> Bool {
   if now < @from or (@healed is some(tick) and now >= tick) { return false }
   other = @other else return a == @node or b == @node
   (a, b) == (@node, other) or (b, a) == (@node, other)
 }
 
-pub fn Cut.has_isolated_for_good(self, node: Node, now: Tick) -> Bool {
+pub spec fn Cut.has_isolated_for_good(self, node: Node, now: Tick) -> Bool {
   @node == node and @other is none and @healed is none and @from <= now
 }
 

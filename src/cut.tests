@@ -12,16 +12,20 @@ test "what isn't a cut is refused" {
 
 test "a link is cut in both directions, from its first tick until it heals" {
   cut = parsed("s0-r1@10..20")
-  for now in 0..30 {
-    expect cut.blocks(:sender(0), :receiver(1), now) == (10 <= now < 20)
-    expect cut.blocks(:receiver(1), :sender(0), now) == (10 <= now < 20)
-    expect not cut.blocks(:sender(0), :receiver(0), now)
-    expect not cut.blocks(:receiver(0), :receiver(1), now)
+  claim every now in 0..30 {
+    cut.blocks(:sender(0), :receiver(1), now) == (10 <= now < 20)
   }
+
+  claim every now in 0..30 {
+    cut.blocks(:receiver(1), :sender(0), now) == (10 <= now < 20)
+  }
+
+  claim every now in 0..30 { not cut.blocks(:sender(0), :receiver(0), now) }
+  claim every now in 0..30 { not cut.blocks(:receiver(0), :receiver(1), now) }
 }
 
 test "a node that's cut off loses all of its links, and no others" {
   cut = parsed("r1")
-  expect cut.blocks(:sender(3), :receiver(1), 0) and cut.blocks(:receiver(1), :receiver(2), 99)
-  expect not cut.blocks(:sender(1), :receiver(2), 0)
+  claim cut.blocks(:sender(3), :receiver(1), 0) and cut.blocks(:receiver(1), :receiver(2), 99)
+  claim not cut.blocks(:sender(1), :receiver(2), 0)
 }

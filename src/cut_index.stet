@@ -65,11 +65,12 @@ pub fn CutIndex.blocks(self, a: Node, b: Node, now: Tick) -> Bool {
   prove is_filed(@by_node, b, none, now, now) == is_listed(@all, b, none, now, now)
   prove is_filed(@by_node, a, b, now, now) == is_listed(@all, a, b, now, now)
   prove is_filed(@by_node, b, a, now, now) == is_listed(@all, b, a, now, now)
-  @part(a, b, now) or @part(b, a, now)
+  @blocks_from_end(a, b, now) or @blocks_from_end(b, a, now)
 }
 
-// This only looks at the cuts that name `node` first.
-fn CutIndex.part(self, node: Node, other: Node, now: Tick) -> Bool {
+// True if a cut that names `node` first blocks its link to `other`. That's either a cut of the
+// whole node, or one of just that link.
+fn CutIndex.blocks_from_end(self, node: Node, other: Node, now: Tick) -> Bool {
   own = @by_node.get(node) else return false
   own.whole.span(now, now) or (own.links.get(other) is some(link) and link.span(now, now))
 }

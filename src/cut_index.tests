@@ -27,15 +27,13 @@ test "the answers are those of the plain list, in any order and with any overlap
   list = drawn.map(one => one.cut())
   filed = CutIndex.new(list)
   nodes = [0, 1, 2].flat_map(id => [Node.sender(id), Node.receiver(id)])
-  for now in 0..20 {
-    for a in nodes {
-      for b in nodes {
-        expect filed.blocks(a, b, now) == list.any(cut => cut.blocks(a, b, now))
-      }
+  claim every now in 0..20, a in nodes, b in nodes {
+    filed.blocks(a, b, now) == any cut in list { cut.blocks(a, b, now) }
+  }
 
-      expect filed.has_isolated_for_good(a, now)
-        == list.any(cut => cut.has_isolated_for_good(a, now))
-    }
+  claim every now in 0..20, node in nodes {
+    filed.has_isolated_for_good(node, now)
+      == any cut in list { cut.has_isolated_for_good(node, now) }
   }
 }
 
