@@ -6,6 +6,15 @@ import ./experience { Outcome }
 import ./rotation
 import ./timing { Tick }
 
+// What one sender goes by, for all of its flights.
+pub data Policy {
+  clusters: Clusters,
+  // How many ticks an attempt lasts before it can be overdue.
+  patience: Int,
+  // This is none for a sender that doesn't learn.
+  detours: Detours? = none,
+}
+
 pub type Flight {
   pub readonly position: Position,
   // The attempt that was the entry's first send. Any before it were skipped.
@@ -17,10 +26,10 @@ pub type Flight {
 }
   claim @first_attempt <= @attempt
 
-pub fn Flight.new(detours: Detours?, position: Position, now: Tick) -> Flight {
-  claim result.attempt == first_unskipped(detours, position, 0) and not result.is_missed()
+pub fn Flight.new(policy: Policy, position: Position, now: Tick) -> Flight {
+  claim result.attempt == first_unskipped(policy.detours, position, 0) and not result.is_missed()
 
-  attempt = next_attempt(detours, position, 0)
+  attempt = next_attempt(policy.detours, position, 0)
   Flight { position, first_attempt: attempt, attempt, began: now, complainers: Set() }
 }
 
@@ -32,34 +41,28 @@ pub fn Flight.outcome(self, clusters: Clusters) -> Outcome {
   Outcome { position: @position, link, is_missed: @is_missed() }
 }
 
-pub spec fn Flight.is_overdue(self, patience: Int, now: Tick) -> Bool { now - @began > patience }
+pub spec fn Flight.is_overdue(self, policy: Policy, now: Tick) -> Bool {
+  now - @began > policy.patience
+}
 
 // True if the entry is overdue, and with this receiver more have complained than could be lying.
-pub spec fn Flight.reaches_quorum(
-  self,
-  clusters: Clusters,
-  patience: Int,
-  receiver: Size,
-  now: Tick,
-) -> Bool {
+pub spec fn Flight.reaches_quorum(self, policy: Policy, receiver: Size, now: Tick) -> Bool {
   witnesses = @complainers.size + Int(not @complainers.has(receiver))
-  @is_overdue(patience, now) and witnesses > clusters.max_liars
+  @is_overdue(policy, now) and witnesses > policy.clusters.max_liars
 }
 
 // A complaint counts once the entry is overdue, in its author's name, and for one attempt.
 pub spec fn Flight.follows_complaint(
   self,
   before: Flight,
-  clusters: Clusters,
-  patience: Int,
-  detours: Detours?,
+  policy: Policy,
   receiver: Size,
   now: Tick,
 ) -> Bool {
-  if not before.is_overdue(patience, now) { return identical(self, before) }
+  if not before.is_overdue(policy, now) { return identical(self, before) }
   if @first_attempt != before.first_attempt { return false }
-  if before.reaches_quorum(clusters, patience, receiver, now) {
-    return @attempt == first_unskipped(detours, @position, before.attempt + 1)
+  if before.reaches_quorum(policy, receiver, now) {
+    return @attempt == first_unskipped(policy.detours, @position, before.attempt + 1)
       and @began == now
       and @complainers.is_empty()
   }
@@ -76,16 +79,14 @@ pub spec fn Flight.has_honest_witness(self, receiver: Size, liars: [Size]) -> Bo
 // Whoever the liars are, it takes an honest receiver's complaint to reach a quorum.
 pub proof fn an_honest_receiver_complained(
   flight: Flight,
-  clusters: Clusters,
-  patience: Int,
+  policy: Policy,
   receiver: Size,
   now: Tick,
   liars: [Size],
 ) {
-  require flight.reaches_quorum(clusters, patience, receiver, now), liars.size <= clusters.max_liars
+  require flight.reaches_quorum(policy, receiver, now), liars.size <= policy.clusters.max_liars
 
-  about flight.reaches_quorum(clusters, patience, receiver, now),
-    flight.has_honest_witness(receiver, liars)
+  about flight.reaches_quorum(policy, receiver, now), flight.has_honest_witness(receiver, liars)
   claim flight.has_honest_witness(receiver, liars)
 
   if not flight.has_honest_witness(receiver, liars) {
@@ -96,20 +97,13 @@ pub proof fn an_honest_receiver_complained(
 }
 
 // Notes that a receiver lacks the entry. Returns true if that begins the next attempt.
-pub fn Flight.complain(
-  edit self,
-  clusters: Clusters,
-  patience: Int,
-  detours: Detours?,
-  receiver: Size,
-  now: Tick,
-) -> Bool {
-  claim result == (old self).reaches_quorum(clusters, patience, receiver, now)
+pub fn Flight.complain(edit self, policy: Policy, receiver: Size, now: Tick) -> Bool {
+  claim result == (old self).reaches_quorum(policy, receiver, now)
   claim (@attempt > old @attempt) == result and @position == old @position
-  claim if knows_no_miss(detours) { @attempt == old @attempt + Int(result) }
+  claim if knows_no_miss(policy.detours) { @attempt == old @attempt + Int(result) }
   claim @is_missed() == (result or (old self).is_missed())
   claim if result { @complainers.is_empty() and @began == now }
-  claim @follows_complaint(old self, clusters, patience, detours, receiver, now)
+  claim @follows_complaint(old self, policy, receiver, now)
 
   // No receiver can bring about a resend by itself, or complain in another's name.
   claim if result {
@@ -118,12 +112,12 @@ pub fn Flight.complain(
 
   claim every other in @complainers { other == receiver or (old @complainers).has(other) }
 
-  if now - @began <= patience { return false }
+  if now - @began <= policy.patience { return false }
 
   @complainers.add(receiver)
-  if @complainers.size < clusters.quorum() { return false }
+  if @complainers.size < policy.clusters.quorum() { return false }
 
-  @attempt = next_attempt(detours, @position, @attempt + 1)
+  @attempt = next_attempt(policy.detours, @position, @attempt + 1)
   @began = now
   @complainers.clear()
   true

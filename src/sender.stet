@@ -5,27 +5,23 @@ import ./clusters { Clusters }
 import ./county { Entry, Position }
 import ./detour { Detours, TrialPeriod, first_unskipped, knows_no_miss }
 import ./experience { Outcome }
-import ./flight { Flight }
+import ./flight { Flight, Policy }
 import ./message { Outgoing, Purpose }
 import ./report { Report, window }
 import ./rotation
 import ./timing { Tick }
 
 pub type Sender {
-  clusters: Clusters,
-  // How many ticks an attempt lasts before it can be overdue.
-  pub readonly patience: Int,
+  pub readonly policy: Policy,
   pub readonly id: Size,
   pub readonly backlog: Backlog,
   flights: List<Flight> = [],
-  // This is none for a sender that doesn't learn.
-  pub readonly detours: Detours?,
   // How many first sends and resends it has made.
   pub readonly copies_sent: Size = 0,
 }
-  claim @backlog.tally.clusters == @clusters
-  claim every method { @id == old @id and @clusters == old @clusters }
-  claim every method { @patience == old @patience }
+  claim @backlog.tally.clusters == @policy.clusters
+  claim every method { @id == old @id and @policy.clusters == old @policy.clusters }
+  claim every method { @policy.patience == old @policy.patience }
 
   // The entries in flight are the first that it keeps, up to one window of them.
   claim @flights.size <= window and @launched() <= @backlog.committed()
@@ -53,10 +49,12 @@ pub type Sender {
   // It learns of an entry once that's discarded, and weighs none within a window of the next
   // launch.
   claim @outcomes().all(outcome => outcome.position < @backlog.discarded)
-  claim if @detours is some(detours) { detours.experience.has_weighed_only_before(@launched()) }
+  claim if @policy.detours is some(detours) {
+    detours.experience.has_weighed_only_before(@launched())
+  }
 
-  claim if @detours is some(detours) { detours.clusters == @clusters }
-  claim every method { @detours?.period == (old @detours)?.period }
+  claim if @policy.detours is some(detours) { detours.clusters == @policy.clusters }
+  claim every method { @policy.detours?.period == (old @policy.detours)?.period }
 
   // Nothing but a report makes an entry missed.
   claim every method except [hear] { @outcomes() == (old self).outcomes() }
@@ -69,14 +67,14 @@ pub fn Sender.new(
 ) -> Sender {
   require id < clusters.senders
   claim result.id == id and result.backlog.tally.clusters == clusters
-  claim result.patience == patience
+  claim result.policy.patience == patience
   claim result.backlog.committed() == 0
   claim result.backlog.tally.confirmed.all(progress => progress == 0)
-  claim result.detours?.period == trial_period
+  claim result.policy.detours?.period == trial_period
   claim every position: Position { not result.has_missed(position) }
 
   detours = trial_period.map(period => Detours.new(clusters, period))
-  Sender { clusters, patience, id, backlog: Backlog.new(clusters), detours }
+  Sender { policy: Policy { clusters, patience, detours }, id, backlog: Backlog.new(clusters) }
 }
 
 spec fn Sender.flight_at(self, position: Position) -> Flight? {
@@ -84,7 +82,7 @@ spec fn Sender.flight_at(self, position: Position) -> Flight? {
 }
 
 spec fn Sender.outcomes(self) -> [Outcome] {
-  detours = @detours else return []
+  detours = @policy.detours else return []
   detours.experience.history
 }
 
@@ -103,7 +101,7 @@ pub fn Sender.commit(edit self, entry: Entry) {
     @backlog.get(position) == (old @backlog).get(position)
   }
 
-  claim identical(@detours, old @detours)
+  claim identical(@policy.detours, old @policy.detours)
 
   @backlog.add(entry)
 }
@@ -124,21 +122,21 @@ pub fn Sender.tick(edit self, now: Tick) -> List<Outgoing> {
   )
 
   // Its turns are the usual ones until it has learned of a miss.
-  claim if knows_no_miss(old @detours) {
+  claim if knows_no_miss(old @policy.detours) {
     every flight in @flights[old @flights.size..] { flight.attempt == 0 }
   }
 
   // Each entry is routed by all the outcomes that are at least a window before it.
-  claim before Flight.new(detours, position, _) {
-    detours?.period == (old @detours)?.period
-      and if detours is some(rules) {
+  claim before Flight.new(policy, position, _) {
+    policy.detours?.period == (old @policy.detours)?.period
+      and if policy.detours is some(rules) {
         rules.experience.history == (old self).outcomes()
           and rules.experience.has_weighed_exactly_before(position)
       }
   }
 
   // Nothing is weighed ahead of a launch that's yet to come.
-  claim if (old @detours, @detours) is (some(before), some(after)) {
+  claim if (old @policy.detours, @policy.detours) is (some(before), some(after)) {
     if @launched() == old @launched() {
       after.experience.weighed() == before.experience.weighed()
     } else {
@@ -153,8 +151,8 @@ pub fn Sender.tick(edit self, now: Tick) -> List<Outgoing> {
       earlier => (old self).duty(earlier.position, earlier.attempt, :first)
     )
 
-    if edit @detours is some(detours) { detours.experience.weigh_before(position) }
-    flight = Flight.new(@detours, position, now)
+    if edit @policy.detours is some(detours) { detours.experience.weigh_before(position) }
+    flight = Flight.new(@policy, position, now)
     if @own_turn(flight) is some(send) { outgoing.push(send) }
     @flights.push(flight)
   }
@@ -184,7 +182,7 @@ pub fn Sender.hear(edit self, receiver: Size, report: Report, now: Tick) -> List
   claim every flight in @flights {
     (old self).flight_at(flight.position) is some(before)
       and if report.lacks(flight.position) {
-        flight.follows_complaint(before, @clusters, @patience, @detours, receiver, now)
+        flight.follows_complaint(before, @policy, receiver, now)
       } else {
         identical(flight, before)
       }
@@ -197,7 +195,7 @@ pub fn Sender.hear(edit self, receiver: Size, report: Report, now: Tick) -> List
 
   // Whoever the liars are, nothing is resent unless an honest receiver has reported it overdue.
   claim every liars: List<Size> {
-    if liars.size <= @clusters.max_liars {
+    if liars.size <= @policy.clusters.max_liars {
       every sent in result {
         sent.message is :entry(entry, _)
           and report.lacks(entry.position)
@@ -209,26 +207,26 @@ pub fn Sender.hear(edit self, receiver: Size, report: Report, now: Tick) -> List
 
   // Nor does any entry become missed, so false reports alone never make it avoid a link.
   claim every liars: List<Size>, position: Position {
-    if liars.size <= @clusters.max_liars
+    if liars.size <= @policy.clusters.max_liars
         and @has_missed(position)
         and not (old self).has_missed(position) {
       report.lacks(position)
         and (old self).flight_at(position) is some(flight)
-        and flight.is_overdue(@patience, now)
+        and flight.is_overdue(@policy, now)
         and flight.has_honest_witness(receiver, liars)
     }
   }
 
   // It learns how the entries that it discards from flight had fared, and nothing else.
-  claim if @detours is not none {
+  claim if @policy.detours is not none {
     @outcomes()
       == (old self).outcomes() + (old @flights)[..old @flights.size - @flights.size].map(
-        flight => flight.outcome(@clusters)
+        flight => flight.outcome(@policy.clusters)
       )
   }
 
   // None of them is weighed yet, so it avoids the links that it did.
-  claim if (old @detours, @detours) is (some(before), some(after)) {
+  claim if (old @policy.detours, @policy.detours) is (some(before), some(after)) {
     after.experience.weighed() == before.experience.weighed()
   }
 
@@ -237,8 +235,8 @@ pub fn Sender.hear(edit self, receiver: Size, report: Report, now: Tick) -> List
 
   // A sender that lags behind its cluster may discard entries that it never launched.
   landed = min(@backlog.discarded - first_kept, @flights.size)
-  if edit @detours is some(detours) {
-    detours.experience.note(@flights[..landed].map(flight => flight.outcome(@clusters)))
+  if edit @policy.detours is some(detours) {
+    detours.experience.note(@flights[..landed].map(flight => flight.outcome(@policy.clusters)))
   }
 
   @flights.remove_range(0, landed)
@@ -253,7 +251,7 @@ pub fn Sender.hear(edit self, receiver: Size, report: Report, now: Tick) -> List
       == remaining[..at].flat_map(flight => settled.resend(flight, receiver, report, now))
 
     if not report.lacks(@flights[at].position) { continue }
-    is_missed = @flights[at].complain(@clusters, @patience, @detours, receiver, now)
+    is_missed = @flights[at].complain(@policy, receiver, now)
     if is_missed and @own_turn(@flights[at]) is some(resend) { outgoing.push(resend) }
   }
 
@@ -268,10 +266,10 @@ spec fn Sender.resend(
   report: Report,
   now: Tick,
 ) -> [Outgoing] {
-  is_missed =
-    report.lacks(flight.position) and flight.reaches_quorum(@clusters, @patience, receiver, now)
+  is_missed = report.lacks(flight.position) and flight.reaches_quorum(@policy, receiver, now)
   if is_missed
-      and Size.of(first_unskipped(@detours, flight.position, flight.attempt + 1)) is some(next) {
+      and Size.of(first_unskipped(@policy.detours, flight.position, flight.attempt + 1))
+        is some(next) {
     @duty(flight.position, next, :resend)
   } else {
     []
@@ -280,7 +278,7 @@ spec fn Sender.resend(
 
 // What this sender has to send for an attempt: one copy if it's its turn, and otherwise nothing.
 spec fn Sender.duty(self, position: Position, attempt: Size, purpose: Purpose) -> [Outgoing] {
-  route = rotation.route(@clusters, position, attempt)
+  route = rotation.route(@policy.clusters, position, attempt)
   if route.sender != @id { return [] }
 
   entry = @backlog.get(position) else return []
@@ -289,7 +287,7 @@ spec fn Sender.duty(self, position: Position, attempt: Size, purpose: Purpose) -
 
 // Returns none if the flight's current attempt is another sender's job.
 fn Sender.own_turn(self, flight: Flight) -> Outgoing? {
-  route = rotation.route(@clusters, flight.position, flight.attempt)
+  route = rotation.route(@policy.clusters, flight.position, flight.attempt)
   if route.sender != @id { return none }
 
   entry = @backlog.get(flight.position) else panic("a flight ends when its entry is discarded")

@@ -68,7 +68,7 @@ fn Sender.miss(edit self, receivers: [Size], positions: [Position], now: Tick) -
 }
 
 fn Sender.avoided(self) -> List<rotation.Route> {
-  (@detours else panic("the test's sender learns")).experience.avoided()
+  (@policy.detours else panic("the test's sender learns")).experience.avoided()
 }
 
 // A sender with one window in flight, which takes detours.

@@ -39,7 +39,7 @@ pub type Simulator {
 
   // Every sender has the patience that the scenario's settings call for.
   claim every sender in @senders {
-    sender.patience
+    sender.policy.patience
       == timing.patience(@scenario.clusters, @scenario.latency, @scenario.entries, @scenario.rate)
   }
 

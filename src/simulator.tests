@@ -276,7 +276,9 @@ fn expect_no_change(scenario: Scenario, period: TrialPeriod) {
   }
 
   expect learning.is_complete()
-  expect learning.senders.all(sender => sender.detours?.experience.avoided().is_empty() == true)
+  expect learning.senders.all(
+    sender => sender.policy.detours?.experience.avoided().is_empty() == true
+  )
 }
 
 test "detours change no message while the links are sound, despite false gaps" (
@@ -460,7 +462,8 @@ test "entries arrive by a sender that avoids its only links, while the others di
   scenario = Scenario { ..calm(2000), cuts: cuts(links), trial_period: 5000, seed: each(1..=3) }
   var world = Simulator.new(scenario)
   while world.now < 300 { world.step() }
-  opinions = world.senders.map(sender => Set.of(sender.detours?.experience.avoided() else []))
+  opinions =
+    world.senders.map(sender => Set.of(sender.policy.detours?.experience.avoided() else []))
   expect [0, 1].all(receiver => opinions[0].has(Route { sender: 0, receiver }))
   expect opinions[0] != opinions[1]
 
@@ -471,7 +474,7 @@ test "the stream resumes after the senders have come to avoid every link" {
   outage =
     cuts("r0-r1@10..400 r0-r2@10..400 r0-r3@10..400 r1-r2@10..400 r1-r3@10..400 r2-r3@10..400")
   var world = Simulator.new(Scenario { ..calm(2000), cuts: outage, trial_period: 5000 })
-  while world.senders.any(sender => sender.detours?.experience.avoided().size != 16) {
+  while world.senders.any(sender => sender.policy.detours?.experience.avoided().size != 16) {
     expect world.now < 1000
     world.step()
   }

@@ -47,7 +47,8 @@ fn verdict(world: Simulator, ending: Ending) -> Text {
 fn avoided_links(world: Simulator) -> Set<Route> {
   var links = Set<Route>()
   for id, sender in world.senders {
-    if sender.detours is some(detours) and world.scenario.is_counted(:sender(id), world.now) {
+    if sender.policy.detours is some(detours)
+        and world.scenario.is_counted(:sender(id), world.now) {
       links.extend(detours.experience.avoided())
     }
   }
@@ -93,7 +94,7 @@ fn node_table(world: Simulator) -> Text {
     discarded = sender.backlog.discarded
     kept = sender.backlog.committed() - discarded
     var state = "discarded {discarded.with_commas()}, keeps {kept.with_commas()}"
-    if sender.detours is not none { state += ", sent {sender.copies_sent.with_commas()}" }
+    if sender.policy.detours is not none { state += ", sent {sender.copies_sent.with_commas()}" }
     rows.push([label(world, :sender(id)), state])
   }
 
