@@ -15,6 +15,14 @@ pub data Policy {
   detours: Detours? = none,
 }
 
+// Notes how these flights fared, once they've ended, if the sender learns. It's inline because
+// only the sender can prove what `note` requires, which is that they're next in the stream.
+pub inline fn Policy.learn_from(edit self, landed: [Flight]) {
+  if edit @detours is some(detours) {
+    detours.experience.note(landed.map(flight => flight.outcome(@clusters)))
+  }
+}
+
 pub type Flight {
   pub readonly position: Position,
   // The attempt that was the entry's first send. Any before it were skipped.

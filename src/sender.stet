@@ -31,12 +31,12 @@ pub type Sender {
   claim every method { @launched() >= old @launched() }
 
   // Nothing but a report confirms or discards an entry.
-  claim every method except [hear] {
+  claim every method except [hear, discard_delivered] {
     @backlog.tally == old @backlog.tally and @backlog.discarded == old @backlog.discarded
   }
 
   // Nor does anything else count as a complaint, or begin another attempt.
-  claim every method except [hear] {
+  claim every method except [hear, discard_delivered, take_complaints] {
     every at, flight in @flights {
       if (old @flights).get(at) is some(before) {
         identical(flight, before)
@@ -57,7 +57,7 @@ pub type Sender {
   claim every method { @policy.detours?.period == (old @policy.detours)?.period }
 
   // Nothing but a report makes an entry missed.
-  claim every method except [hear] { @outcomes() == (old self).outcomes() }
+  claim every method except [hear, discard_delivered] { @outcomes() == (old self).outcomes() }
 
 pub fn Sender.new(
   clusters: Clusters,
@@ -230,17 +230,23 @@ pub fn Sender.hear(edit self, receiver: Size, report: Report, now: Tick) -> List
     after.experience.weighed() == before.experience.weighed()
   }
 
+  @discard_delivered(receiver, report.progress)
+  @take_complaints(receiver, report, now)
+}
+
+// Records a receiver's progress, and ends the flight of each entry that this makes delivered.
+fn Sender.discard_delivered(edit self, receiver: Size, progress: Size) {
   first_kept = @backlog.discarded
-  @backlog.confirm(receiver, report.progress)
+  @backlog.confirm(receiver, progress)
 
   // A sender that lags behind its cluster may discard entries that it never launched.
   landed = min(@backlog.discarded - first_kept, @flights.size)
-  if edit @policy.detours is some(detours) {
-    detours.experience.note(@flights[..landed].map(flight => flight.outcome(@policy.clusters)))
-  }
-
+  @policy.learn_from(@flights[..landed])
   @flights.remove_range(0, landed)
+}
 
+// Takes each gap in the report as a complaint, and returns the resends that fall to this sender.
+fn Sender.take_complaints(edit self, receiver: Size, report: Report, now: Tick) -> List<Outgoing> {
   spec remaining = @flights
   spec settled = self
   var outgoing = List<Outgoing>()
