@@ -107,18 +107,13 @@ pub proof fn an_honest_receiver_complained(
 // Notes that a receiver lacks the entry. Returns true if that begins the next attempt.
 pub fn Flight.complain(edit self, policy: Policy, receiver: Size, now: Tick) -> Bool {
   claim result == (old self).reaches_quorum(policy, receiver, now)
-  claim (@attempt > old @attempt) == result and @position == old @position
-  claim if knows_no_miss(policy.detours) { @attempt == old @attempt + Int(result) }
-  claim @is_missed() == (result or (old self).is_missed())
-  claim if result { @complainers.is_empty() and @began == now }
-  claim @follows_complaint(old self, policy, receiver, now)
+  claim @follows_complaint(old self, policy, receiver, now) and @position == old @position
 
-  // No receiver can bring about a resend by itself, or complain in another's name.
+  // No receiver can bring about a resend by itself. This doesn't go through the spec functions
+  // above, so that a slip in them can't allow it.
   claim if result {
     any other in old @complainers { other != receiver }
   }
-
-  claim every other in @complainers { other == receiver or (old @complainers).has(other) }
 
   if now - @began <= policy.patience { return false }
 

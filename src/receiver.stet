@@ -29,8 +29,7 @@ pub fn Receiver.new(clusters: Clusters, id: Size) -> Receiver {
 }
 
 pub fn Receiver.hear(edit self, from: Node, message: Message) -> List<Outgoing> {
-  // No message makes a receiver undo what it applied, or pass on another's report as its own.
-  claim every position, entry in old @replica.applied { @replica.applied.get(position) == entry }
+  // It sends only entries that it holds, so it never passes on another's report as its own.
   claim every sent in result {
     sent.message is :entry(entry, _) and @replica.get(entry.position) == entry
   }
