@@ -248,9 +248,10 @@ pub fn Simulator.run(edit self) -> Ending {
     if idle_ticks >= @scenario.give_up { return :stalled }
 
     before = @work_done()
-    @step()
-    proof if @scenario.has_few_liars() { nothing_is_discarded_early(self) }
-    if @delivered() > @best_honest_progress() { return :unsafe(@best_honest_progress()) }
+    if @step() is some(position) {
+      proof if @scenario.has_few_liars() { nothing_is_discarded_early(self) }
+      return :unsafe(position)
+    }
 
     idle_ticks = if @work_done() > before { 0 } else { idle_ticks + 1 }
   }
@@ -307,36 +308,16 @@ fn Simulator.work_done(self) -> Int {
     + @receivers.sum(receiver => receiver.replica.applied.size)
 }
 
-fn Simulator.step(edit self) {
+// Runs one tick. Returns an entry that was discarded early in it, if any was.
+fn Simulator.step(edit self) -> ignorable Position? {
   // No message arrives ahead of its tick.
   claim before Network.take_arrivals(_, tick) { tick == old @now }
 
   @commit_due_entries()
-  for envelope in @network.take_arrivals(@now) {
-    invariant if (old self).is_safe() { @is_safe() }
-    invariant @has_drained_tick()
-
-    before = @progress(envelope.to)
-    @deliver(envelope)
-    has_discarded = envelope.to is :sender(_) and @progress(envelope.to) > before
-
-    // An early discard ends the run. A later arrival could hide it, so the rest are dropped.
-    if has_discarded and @progress(envelope.to) > @best_honest_progress() { break }
-  }
-
-  for id in 0..@senders.size {
-    invariant @has_drained_tick()
-
-    @send(:sender(id), @senders[id].tick(@now))
-  }
-
-  for id in 0..@receivers.size {
-    invariant @has_drained_tick()
-
-    @send(:receiver(id), @receivers[id].tick(@now))
-  }
-
+  discarded_early = @deliver_arrivals()
+  @tick_nodes()
   @now += 1
+  discarded_early
 }
 
 fn Simulator.commit_due_entries(edit self) {
@@ -349,6 +330,26 @@ fn Simulator.commit_due_entries(edit self) {
     @story.note_commit(@stream[@committed], @now)
     @committed += 1
   }
+}
+
+// Hands over the messages that are due. It stops at an early discard, and returns that entry. The
+// other messages are then dropped, as a later arrival could hide what happened.
+fn Simulator.deliver_arrivals(edit self) -> Position? {
+  claim @has_drained_tick()
+
+  for envelope in @network.take_arrivals(@now) {
+    invariant if (old self).is_safe() { @is_safe() }
+    invariant @has_drained_tick()
+
+    before = @progress(envelope.to)
+    @deliver(envelope)
+    if envelope.to is :sender(_) and @progress(envelope.to) > before {
+      first_unapplied = @best_honest_progress()
+      if @progress(envelope.to) > first_unapplied { return first_unapplied }
+    }
+  }
+
+  none
 }
 
 fn Simulator.deliver(edit self, envelope: Envelope) {
@@ -389,6 +390,23 @@ fn Simulator.deliver(edit self, envelope: Envelope) {
 
   @story.note_progress(to, before, @progress(to), @now)
   @send(to, replies)
+}
+
+// Has the senders make their first sends, and then has the receivers report.
+fn Simulator.tick_nodes(edit self) {
+  claim if (old self).has_drained_tick() { @has_drained_tick() }
+
+  for id in 0..@senders.size {
+    invariant if (old self).has_drained_tick() { @has_drained_tick() }
+
+    @send(:sender(id), @senders[id].tick(@now))
+  }
+
+  for id in 0..@receivers.size {
+    invariant if (old self).has_drained_tick() { @has_drained_tick() }
+
+    @send(:receiver(id), @receivers[id].tick(@now))
+  }
 }
 
 fn Simulator.progress(self, node: Node) -> Size {
