@@ -1,5 +1,5 @@
 // Drives a run, one tick at a time. What this code guarantees is in src/simulator.stet, and the
-// claims here are about its single steps.
+// claims here only build up to that.
 part of simulator
 
 fn Simulator.run_to_end(edit self) -> Ending {
@@ -42,6 +42,9 @@ fn Simulator.commit_due_entries(edit self) {
     @committed += 1
   }
 }
+
+// True if all that was due by the current tick has been taken off the network.
+spec fn Simulator.has_drained_tick(self) -> Bool { @network.is_clear_before(@now + 1) }
 
 // Hands over the messages that are due. It stops at an early discard, and returns that entry. The
 // other messages are then dropped, as a later arrival could hide what happened.

@@ -77,10 +77,7 @@ pub type Simulator {
   }
 
   // The timeline has just the entries that each receiver has applied.
-  claim @timeline.applied_at.size == @receivers.size
-  claim every id, receiver in @receivers {
-    @timeline.applied_at[id].size == receiver.replica.applied.size
-  }
+  claim @timeline.matches(@receivers.map(receiver => receiver.replica))
 
   claim every method { @scenario == old @scenario and @stream == old @stream }
   claim every method { @committed >= old @committed }
@@ -91,9 +88,6 @@ pub type Simulator {
       receiver.replica.applied.is_prefix_of(@receivers[id].replica.applied)
     }
   }
-
-// True if all that was due by the current tick has been taken off the network.
-spec fn Simulator.has_drained_tick(self) -> Bool { @network.is_clear_before(@now + 1) }
 
 // A liar could confirm anything.
 spec fn Simulator.could_confirm(self, id: Size, progress: Size) -> Bool {
@@ -167,15 +161,19 @@ pub proof fn nothing_is_discarded_early(world: Simulator) {
   }
 }
 
-// True if every sender that's counted now has discarded the stream, and every such receiver has
-// applied it.
+// True if the node has yet to discard the whole stream, or for a receiver, to apply it.
+spec fn Simulator.is_unfinished(self, node: Node) -> Bool {
+  match node {
+    :sender(id) => @senders.get(id) is some(sender) and sender.backlog.discarded != @stream.size
+    :receiver(id) => @receivers.get(id) is some(receiver) and receiver.replica.applied != @stream
+  }
+}
+
+// True if every node that's counted now has finished.
 spec fn Simulator.has_finished(self) -> Bool {
-  (every id, sender in @senders {
-    if @scenario.is_counted(:sender(id), @now) { sender.backlog.discarded == @stream.size }
-  })
-    and every id, receiver in @receivers {
-      if @scenario.is_counted(:receiver(id), @now) { receiver.replica.applied.size == @stream.size }
-    }
+  every node: Node {
+    not (@scenario.is_counted(node, @now) and @is_unfinished(node))
+  }
 }
 
 pub fn Simulator.new(scenario: Scenario, follow: Position? = none) -> Simulator {
@@ -200,6 +198,7 @@ pub fn Simulator.new(scenario: Scenario, follow: Position? = none) -> Simulator 
 }
 
 pub fn Simulator.run(edit self) -> Ending {
+  // Every message goes through these steps of the driver, so their claims cover the whole run.
   claim never uses Sender.hear except [Simulator.deliver]
   claim never uses Network.send except [Simulator.send]
   claim never uses Network.take_arrivals except [Simulator.step]
@@ -217,35 +216,18 @@ pub fn Simulator.run(edit self) -> Ending {
     if (old self).is_safe() { world.is_safe() }
   }
 
-  // A run isn't called complete while a counted node has any of the stream left to do.
-  claim every id, sender in @senders {
-    if result is :complete and @scenario.is_counted(:sender(id), @now) {
-      sender.backlog.discarded == @stream.size
-    }
-  }
-
-  claim every id, receiver in @receivers {
-    if result is :complete and @scenario.is_counted(:receiver(id), @now) {
-      receiver.replica.applied == @stream
-    }
-  }
-
-  // So it leaves no honest node behind that a message could still reach.
-  claim every id, sender in @senders {
-    if result is :complete and sender.backlog.discarded != @stream.size {
-      @scenario.is_out_of_reach(:sender(id), @now)
-    }
-  }
-
-  claim every id, receiver in @receivers {
-    if result is :complete and receiver.replica.applied != @stream {
-      @scenario.names_liar(id) or @scenario.is_out_of_reach(:receiver(id), @now)
-    }
-  }
-
-  // Once those nodes have all finished, it neither gives up nor runs for another tick.
+  // A run is complete only if every counted node has finished. Once they all have, it neither gives
+  // up nor runs for another tick.
+  claim if result is :complete { @has_finished() }
   claim if result is :stalled { not @has_finished() }
   claim before Simulator.step(world) { not world.has_finished() }
+
+  // So it leaves no honest node behind that a message could still reach.
+  claim every node: Node {
+    if result is :complete and @is_unfinished(node) {
+      (node is :receiver(id) and @scenario.names_liar(id)) or @scenario.is_out_of_reach(node, @now)
+    }
+  }
 
   @run_to_end()
 }
