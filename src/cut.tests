@@ -1,8 +1,8 @@
-fn parsed(text: Str) -> Cut { Cut.read(text) else panic("the test's cut is valid") }
+import ./samples { parse_cut }
 
 test "a cut prints as it was written" {
   text = each("s0", "r12", "s0-r1", "r0-r1@10..", "r2@0..50")
-  expect "{parsed(text)}" == text
+  expect "{parse_cut(text)}" == text
 }
 
 test "what isn't a cut is refused" {
@@ -11,7 +11,7 @@ test "what isn't a cut is refused" {
 }
 
 test "a link is cut in both directions, from its first tick until it heals" {
-  cut = parsed("s0-r1@10..20")
+  cut = parse_cut("s0-r1@10..20")
   claim every now in 0..30 {
     cut.blocks(:sender(0), :receiver(1), now) == (10 <= now < 20)
   }
@@ -25,7 +25,7 @@ test "a link is cut in both directions, from its first tick until it heals" {
 }
 
 test "a node that's cut off loses all of its links, and no others" {
-  cut = parsed("r1")
+  cut = parse_cut("r1")
   claim cut.blocks(:sender(3), :receiver(1), 0) and cut.blocks(:receiver(1), :receiver(2), 99)
   claim not cut.blocks(:sender(1), :receiver(2), 0)
 }

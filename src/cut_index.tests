@@ -1,30 +1,12 @@
+import ./drawn { DrawnLink }
 import ./samples { cuts }
 
-type Id = Int where 0 <= it <= 1
 type Early = Int where 0 <= it <= 9
-type Member = sender(Id) | receiver(Id)
-data Drawn { node: Member, other: Member?, from: Early, ticks: Early? }
-
-fn Member.node(self) -> Node {
-  match self {
-    :sender(id) => :sender(id)
-    :receiver(id) => :receiver(id)
-  }
-}
-
-fn Drawn.cut(self) -> Cut {
-  Cut {
-    node: @node.node(),
-    other: @other.map(other => other.node()),
-    from: @from,
-    healed: @ticks.map(ticks => @from + ticks),
-  }
-}
 
 test "the answers are those of the plain list, in any order and with any overlap" (
-  drawn: List<Drawn>,
+  drawn: List<(DrawnLink, Early, Early?)>,
 ) {
-  list = drawn.map(one => one.cut())
+  list = drawn.map(((link, from, ticks)) => link.cut(2, 2, from, ticks))
   filed = CutIndex.new(list)
   nodes = [0, 1, 2].flat_map(id => [Node.sender(id), Node.receiver(id)])
   claim every now in 0..20, a in nodes, b in nodes {

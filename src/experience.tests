@@ -1,3 +1,5 @@
+import ./drawn { OneOfTwo }
+
 const link = Route { sender: 1, receiver: 2 }
 
 fn after(fates: [Bool]) -> Experience {
@@ -27,9 +29,8 @@ test "an entry is weighed once the one that's a window later, or any after that,
   expect experience.avoids(link)
 }
 
-type Id = Int where 0 <= it <= 1
 type Gap = Int where 0 <= it <= 200
-data Step { skipped: Gap, sender: Id, receiver: Id, is_missed: Bool }
+data Step { skipped: Gap, sender: OneOfTwo, receiver: OneOfTwo, is_missed: Bool }
 
 test "each link is judged by the last two entries that are weighed for it" (steps: List<Step>) {
   var experience = Experience.new(), outcomes = List<Outcome>(), position = 0

@@ -1,6 +1,6 @@
 import ./samples { stream }
 
-type Few = Int where 0 <= it < 6
+type OneOfSix = Int where 0 <= it < 6
 
 test "an entry waits for those before it" {
   entries = stream(4)
@@ -23,7 +23,9 @@ test "a forgery is refused, and doesn't keep the real entry out" {
   expect replica.applied == entries[..1]
 }
 
-test "whatever the order and the repeats, the unbroken start is applied" (arrivals: List<Few>) {
+test "whatever the order and the repeats, the unbroken start is applied" (
+  arrivals: List<OneOfSix>,
+) {
   entries = stream(6)
   var replica = Replica.new(), seen = Set<Int>(), unbroken = 0
   for position in arrivals {

@@ -26,7 +26,7 @@ pub fn calm(entries: Size) -> Scenario {
 
 pub fn ticks(fastest: Delay, slowest: Delay) -> Latency { Latency { fastest, slowest } }
 
+pub fn parse_cut(text: Str) -> Cut { Cut.read(text) else panic("the test's cut is valid") }
+
 // Reads cuts that are separated by spaces.
-pub fn cuts(text: Str) -> CutIndex {
-  CutIndex.new(text.words().map(word => Cut.read(word) else panic("the test's cut is valid")))
-}
+pub fn cuts(text: Str) -> CutIndex { CutIndex.new(text.words().map(parse_cut)) }

@@ -1,7 +1,7 @@
 import ./samples { four_by_four, stream, usual_patience }
 
-fn sender_with(id: Size, entries: [Entry]) -> Sender {
-  var sender = Sender.new(four_by_four, usual_patience, id)
+fn sender_with(id: Size, entries: [Entry], trial_period: TrialPeriod? = none) -> Sender {
+  var sender = Sender.new(four_by_four, usual_patience, id, trial_period)
   for entry in entries { sender.commit(entry) }
   sender
 }
@@ -73,8 +73,7 @@ fn Sender.avoided(self) -> List<rotation.Route> {
 
 // A sender with one window in flight, which takes detours.
 fn learner(id: Size, entries: [Entry]) -> Sender {
-  var sender = Sender.new(four_by_four, usual_patience, id, 1000)
-  for entry in entries { sender.commit(entry) }
+  var sender = sender_with(id, entries, trial_period: 1000)
   _ = sender.tick(0)
   sender
 }

@@ -2,6 +2,7 @@ import ./clusters { Clusters }
 import ./cut { Cut }
 import ./cut_index { CutIndex }
 import ./detour { TrialPeriod }
+import ./drawn { Dozens, DrawnLink, Few, Thousands }
 import ./latency { Latency, usual_latency }
 import ./liar { Liar, Lie }
 import ./network { Percent }
@@ -15,13 +16,17 @@ fn completed(scenario: Scenario) -> Simulator {
   var world = Simulator.new(scenario)
   expect world.run() == :complete
   expect world.delivered() == scenario.entries
-  for id, receiver in world.receivers {
-    if scenario.is_counted(:receiver(id), world.now) {
-      expect receiver.replica.applied == scenario.stream()
+  world.expect_stream_applied()
+  world
+}
+
+// Expects every counted receiver to have applied the scenario's whole stream.
+fn Simulator.expect_stream_applied(self) {
+  for id, receiver in @receivers {
+    if @scenario.is_counted(:receiver(id), @now) {
+      expect receiver.replica.applied == @scenario.stream()
     }
   }
-
-  world
 }
 
 fn Simulator.delays(self) -> List<Int> { @timeline.delays(@scenario, @now) }
@@ -184,26 +189,11 @@ test "two liars make a run unsafe, unless the clusters allow for two" {
   _ = completed(Scenario { ..calm(96), liars, clusters })
 }
 
-type Few = Int where 0 <= it <= 3
-type Dozens = Int where 0 <= it <= 40
-type Thousands = Int where 0 <= it <= 2000
-data Outage { node: Node, other: Node?, from: Dozens, ticks: Dozens }
+data Outage { link: DrawnLink, from: Dozens, ticks: Dozens }
 
-// Maps any node to one that the clusters have.
-fn member(clusters: Clusters, node: Node) -> Node {
-  match node {
-    :sender(id) => :sender(id % clusters.senders)
-    :receiver(id) => :receiver(id % clusters.receivers)
-  }
-}
-
-fn Outage.cut(self, clusters: Clusters) -> Cut {
-  Cut {
-    node: member(clusters, @node),
-    other: @other.map(other => member(clusters, other)),
-    from: @from,
-    healed: @from + @ticks,
-  }
+fn cuts_for(outages: [Outage], clusters: Clusters) -> List<Cut> {
+  Clusters { senders, receivers, .. } = clusters
+  outages.map(outage => outage.link.cut(senders, receivers, outage.from, outage.ticks))
 }
 
 data Storm {
@@ -228,7 +218,7 @@ test "the stream survives any mix of liars, crashed senders, outages and loss" (
   }
 
   crashes = List.filled_by(storm.crashed_senders, id => Cut { node: :sender(id), from: 3 * id })
-  outages = storm.outages.map(outage => outage.cut(clusters))
+  outages = cuts_for(storm.outages, clusters)
   Storm { entries, seed, loss, .. } = storm
   _ = completed(Scenario {
     ..calm(entries),
@@ -365,7 +355,7 @@ fn Siege.scenario(self) -> (Scenario, Size) {
   clusters = Clusters { senders: 1 + @spare_senders, receivers, max_liars }
   rate = if @is_committed_at_once { 3 * window } else { 4 }
   var scenario = Scenario { ..calm(window + @overflow), clusters, rate, seed: @seed, loss: @loss }
-  var broken = @outages.map(outage => outage.cut(clusters))
+  var broken = cuts_for(@outages, clusters)
 
   var rng = random.new(@seed), ids = List.filled_by(receivers, id => id)
   rng.shuffle(edit ids)
@@ -407,11 +397,7 @@ fn outlast(siege: Siege, slack: Size? = none, latency: Latency = usual_latency) 
     expect world.now - latest_progress < scenario.give_up
   }
 
-  for id, receiver in world.receivers {
-    if scenario.is_counted(:receiver(id), world.now) {
-      expect receiver.replica.applied == world.stream
-    }
-  }
+  world.expect_stream_applied()
 
   copies = world.sent(:first) + world.sent(:resend)
   expect world.senders.sum(sender => sender.copies_sent) == copies

@@ -3,6 +3,7 @@ import ./all_to_all
 import ./clusters { Positive }
 import ./cut { Cut }
 import ./cut_index { CutIndex }
+import ./drawn { Dozens, Few }
 import ./liar { Liar, Lie }
 import ./message { Outgoing }
 import ./samples { calm }
@@ -15,9 +16,7 @@ fn outcome_of(scenario: Scenario) -> (Text, Size) {
   (describe(world, ending, all_to_all.run(scenario)), world.now)
 }
 
-type Dozens = Int where 0 <= it <= 40
-type Id = Int where 0 <= it <= 3
-data LateCrash { seed: Int, entries: Dozens, loss: Dozens, is_sender: Bool, id: Id, after: Dozens }
+data LateCrash { seed: Int, entries: Dozens, loss: Dozens, is_sender: Bool, id: Few, after: Dozens }
 
 test "a crash that would come after the run has ended changes nothing that's printed" (
   late: LateCrash,
