@@ -31,6 +31,32 @@ fn Simulator.delays(self) -> List<Int> { @timeline.delays(@scenario, @now) }
 
 fn Simulator.sent(self, kind: Kind) -> Int { @network.traffic.count(kind).messages }
 
+// The shortest period that the clusters allow, lengthened by this much.
+fn period_for(clusters: Clusters, slack: Size) -> TrialPeriod { Int(clusters.lap()) + 1 + slack }
+
+// Runs a scenario with and without detours, and expects the same messages to arrive on every tick.
+fn expect_no_change(scenario: Scenario, period: TrialPeriod) {
+  var plain = Simulator.new(scenario)
+  var learning = Simulator.new(Scenario { ..scenario, trial_period: period })
+  while not plain.is_complete() {
+    expect plain.now < scenario.give_up
+    plain.step()
+    learning.step()
+    var plain_wire = copy plain.network, learning_wire = copy learning.network
+    expect learning_wire.take_arrivals(plain.now) == plain_wire.take_arrivals(plain.now)
+    expect Kind.all.all(kind => learning.sent(kind) == plain.sent(kind))
+  }
+
+  expect learning.is_complete()
+  expect learning.senders.all(
+    sender => sender.policy.detours?.experience.avoided().is_empty() == true
+  )
+}
+
+// ---- When nothing goes wrong ----
+
+test "an empty stream is complete at once" { expect completed(calm(0)).now == 0 }
+
 test "when nothing goes wrong, each entry crosses once" {
   clusters = Clusters { senders: each(1, 4, 9), receivers: each(3, 7), max_liars: 1 }
 
@@ -82,20 +108,12 @@ test "when nothing goes wrong, every sender and every link really carries an eve
   expect spread(by_sender) <= 1 and spread(by_link) <= 1
 }
 
-test "an empty stream is complete at once" { expect completed(calm(0)).now == 0 }
+// ---- Cuts and loss ----
 
 test "the others take over from a sender that's cut off" {
   world = completed(Scenario { ..calm(100), cuts: cuts("s0") })
   expect world.sent(:resend) == 25
   expect world.senders[0].backlog.discarded == 0
-}
-
-test "senders that learn stop waiting for one that's cut off" {
-  set_time_limit(120s)
-  (rate, mean_delay) = each((4, "8.3"), (12, "11.4"))
-  world = completed(Scenario { ..calm(20_000), rate, cuts: cuts("s0"), trial_period: 2000 })
-  expect world.sent(:resend) == 104
-  expect (F64(world.delays().sum()) / 20_000.0).to_fixed(1) == mean_delay
 }
 
 test "the last entry is resent, though nothing follows to show the gap" {
@@ -105,6 +123,25 @@ test "the last entry is resent, though nothing follows to show the gap" {
 test "the stream resumes after the clusters lose touch" {
   _ = completed(Scenario { ..calm(400), cuts: cuts("s0@9..200 s1@9..200 s2@9..200 s3@9..200") })
 }
+
+test "a receiver that comes back after the senders discarded everything catches up" {
+  world = completed(Scenario { ..calm(300), cuts: cuts("r3@0..300") })
+  expect world.sent(:repair) == 300
+}
+
+test "entries find their way along a chain of receivers" {
+  _ = completed(Scenario { ..calm(100), cuts: cuts("r0-r2 r0-r3 r1-r3") })
+}
+
+test "one sender with links to two receivers is enough" {
+  _ = completed(Scenario { ..calm(100), cuts: cuts("s0 s1 s2 s3-r0 s3-r1") })
+}
+
+test "the stream gets through when half of all messages are lost" {
+  _ = completed(Scenario { ..calm(100), loss: 50, seed: each(1..=3) })
+}
+
+// ---- Giving up ----
 
 test "if only one receiver can be reached, the run stalls and the senders keep everything" {
   var world = Simulator.new(Scenario { ..calm(8), cuts: cuts("r1 r2 r3"), give_up: 100 })
@@ -134,22 +171,7 @@ test "a run gives up just that many ticks after any node last applied or discard
   expect world.run() == :stalled and world.now == latest_progress + 100
 }
 
-test "a receiver that comes back after the senders discarded everything catches up" {
-  world = completed(Scenario { ..calm(300), cuts: cuts("r3@0..300") })
-  expect world.sent(:repair) == 300
-}
-
-test "entries find their way along a chain of receivers" {
-  _ = completed(Scenario { ..calm(100), cuts: cuts("r0-r2 r0-r3 r1-r3") })
-}
-
-test "one sender with links to two receivers is enough" {
-  _ = completed(Scenario { ..calm(100), cuts: cuts("s0 s1 s2 s3-r0 s3-r1") })
-}
-
-test "the stream gets through when half of all messages are lost" {
-  _ = completed(Scenario { ..calm(100), loss: 50, seed: each(1..=3) })
-}
+// ---- Liars ----
 
 fn with_liar(lie: Lie) -> Scenario { Scenario { ..calm(96), liars: [Liar { receiver: 0, lie }] } }
 
@@ -187,51 +209,21 @@ test "two liars make a run unsafe, unless the clusters allow for two" {
   _ = completed(Scenario { ..calm(96), liars, clusters })
 }
 
-test "the stream survives any mix of liars, crashed senders, outages and loss" (storm: Storm) {
-  _ = completed(storm.scenario())
+test "a receiver that crashes as the only honest holder of an entry takes that entry with it" {
+  liars = [Liar { receiver: 1, lie: :boast }]
+  scenario = Scenario { ..calm(1), liars, cuts: cuts("r0-r2@0..20 r0-r3@0..20 r0@20..") }
+  var world = Simulator.new(Scenario { ..scenario, give_up: 200 })
+  expect world.run() == :stalled and world.delivered() == 1
+  expect world.receivers.map(receiver => receiver.replica.applied.size) == [1, 1, 0, 0]
+
+  // The stream survives if the clusters allow for the crash as if it were another liar.
+  _ = completed(Scenario {
+    ..scenario,
+    clusters: Clusters { senders: 4, receivers: 5, max_liars: 2 },
+  })
 }
 
-test "nothing is resent while the links are sound, at any width and despite false gaps" (
-  lull: Lull,
-) {
-  set_time_limit(120s)
-  world = completed(lull.scenario())
-  expect world.sent(:first) == 2 * window and world.sent(:resend) == 0
-}
-
-// The shortest period that the clusters allow, lengthened by this much.
-fn period_for(clusters: Clusters, slack: Size) -> TrialPeriod { Int(clusters.lap()) + 1 + slack }
-
-// Runs a scenario with and without detours, and expects the same messages to arrive on every tick.
-fn expect_no_change(scenario: Scenario, period: TrialPeriod) {
-  var plain = Simulator.new(scenario)
-  var learning = Simulator.new(Scenario { ..scenario, trial_period: period })
-  while not plain.is_complete() {
-    expect plain.now < scenario.give_up
-    plain.step()
-    learning.step()
-    var plain_wire = copy plain.network, learning_wire = copy learning.network
-    expect learning_wire.take_arrivals(plain.now) == plain_wire.take_arrivals(plain.now)
-    expect Kind.all.all(kind => learning.sent(kind) == plain.sent(kind))
-  }
-
-  expect learning.is_complete()
-  expect learning.senders.all(
-    sender => sender.policy.detours?.experience.avoided().is_empty() == true
-  )
-}
-
-test "detours change no message while the links are sound, despite false gaps" (
-  lull: Lull,
-  slack: Thousands,
-) {
-  set_time_limit(120s)
-
-  // It takes two laps of entries, and a window after them, before a link can be avoided.
-  var scenario = lull.scenario()
-  scenario.entries += 2 * Int(scenario.clusters.lap())
-  expect_no_change(scenario, period_for(scenario.clusters, slack))
-}
+// ---- Latency ----
 
 test "latency causes no resend and no detour, even where the usual patience is just too short" {
   set_time_limit(120s)
@@ -256,16 +248,78 @@ test "latency causes no resend and no detour, even where the usual patience is j
   expect_no_change(Scenario { ..scenario, give_up: 7000 }, 2000)
 }
 
+test "far apart, the others still take over from a sender that's cut off" {
+  latency = each(ticks(50, 50), ticks(40, 60), ticks(1000, 1000))
+  world = completed(Scenario { ..calm(each(100, 600)), latency, cuts: cuts("s0") })
+  expect world.sent(:resend) == world.stream.size / 4
+}
+
+// ---- Detours ----
+
+test "senders that learn stop waiting for one that's cut off" {
+  set_time_limit(120s)
+  (rate, mean_delay) = each((4, "8.3"), (12, "11.4"))
+  world = completed(Scenario { ..calm(20_000), rate, cuts: cuts("s0"), trial_period: 2000 })
+  expect world.sent(:resend) == 104
+  expect (F64(world.delays().sum()) / 20_000.0).to_fixed(1) == mean_delay
+}
+
+test "entries arrive by a sender that avoids its only links, while the others disagree" {
+  // s0 learns to avoid r0 and r1 while s1 is away. Then it's left alone, with just those two links.
+  links = "s0-r0@0..300 s0-r1@0..300 s1@0..250 s0-r2@300.. s0-r3@300.. s1@300.. s2@300.. s3@300.."
+  scenario = Scenario { ..calm(2000), cuts: cuts(links), trial_period: 5000, seed: each(1..=3) }
+  var world = Simulator.new(scenario)
+  while world.now < 300 { world.step() }
+  opinions =
+    world.senders.map(sender => Set.of(sender.policy.detours?.experience.avoided() else []))
+  expect [0, 1].all(receiver => opinions[0].has(Route { sender: 0, receiver }))
+  expect opinions[0] != opinions[1]
+
+  expect world.run() == :complete and world.delays().size == 2000
+}
+
+test "the stream resumes after the senders have come to avoid every link" {
+  outage =
+    cuts("r0-r1@10..400 r0-r2@10..400 r0-r3@10..400 r1-r2@10..400 r1-r3@10..400 r2-r3@10..400")
+  var world = Simulator.new(Scenario { ..calm(2000), cuts: outage, trial_period: 5000 })
+  while world.senders.any(sender => sender.policy.detours?.experience.avoided().size != 16) {
+    expect world.now < 1000
+    world.step()
+  }
+
+  expect world.run() == :complete and world.delays().size == 2000
+}
+
+// ---- Generated runs, from src/drawn_runs.tests ----
+
+test "the stream survives any mix of liars, crashed senders, outages and loss" (storm: Storm) {
+  _ = completed(storm.scenario())
+}
+
+test "nothing is resent while the links are sound, at any width and despite false gaps" (
+  lull: Lull,
+) {
+  set_time_limit(120s)
+  world = completed(lull.scenario())
+  expect world.sent(:first) == 2 * window and world.sent(:resend) == 0
+}
+
 test "nothing is resent while the links are sound, at any latency" (lull: Lull, latency: Latency) {
   set_time_limit(120s)
   world = completed(Scenario { ..lull.scenario(), latency })
   expect world.sent(:first) == 2 * window and world.sent(:resend) == 0
 }
 
-test "far apart, the others still take over from a sender that's cut off" {
-  latency = each(ticks(50, 50), ticks(40, 60), ticks(1000, 1000))
-  world = completed(Scenario { ..calm(each(100, 600)), latency, cuts: cuts("s0") })
-  expect world.sent(:resend) == world.stream.size / 4
+test "detours change no message while the links are sound, despite false gaps" (
+  lull: Lull,
+  slack: Thousands,
+) {
+  set_time_limit(120s)
+
+  // It takes two laps of entries, and a window after them, before a link can be avoided.
+  var scenario = lull.scenario()
+  scenario.entries += 2 * Int(scenario.clusters.lap())
+  expect_no_change(scenario, period_for(scenario.clusters, slack))
 }
 
 // A sender that's stranded by broken links would stall `run`, so this waits only for the survivor.
@@ -331,44 +385,4 @@ test "the longest stream outlasts the worst siege, whatever the liar does" {
 
   outlast(siege)
   outlast(siege, slack: 1000)
-}
-
-test "entries arrive by a sender that avoids its only links, while the others disagree" {
-  // s0 learns to avoid r0 and r1 while s1 is away. Then it's left alone, with just those two links.
-  links = "s0-r0@0..300 s0-r1@0..300 s1@0..250 s0-r2@300.. s0-r3@300.. s1@300.. s2@300.. s3@300.."
-  scenario = Scenario { ..calm(2000), cuts: cuts(links), trial_period: 5000, seed: each(1..=3) }
-  var world = Simulator.new(scenario)
-  while world.now < 300 { world.step() }
-  opinions =
-    world.senders.map(sender => Set.of(sender.policy.detours?.experience.avoided() else []))
-  expect [0, 1].all(receiver => opinions[0].has(Route { sender: 0, receiver }))
-  expect opinions[0] != opinions[1]
-
-  expect world.run() == :complete and world.delays().size == 2000
-}
-
-test "the stream resumes after the senders have come to avoid every link" {
-  outage =
-    cuts("r0-r1@10..400 r0-r2@10..400 r0-r3@10..400 r1-r2@10..400 r1-r3@10..400 r2-r3@10..400")
-  var world = Simulator.new(Scenario { ..calm(2000), cuts: outage, trial_period: 5000 })
-  while world.senders.any(sender => sender.policy.detours?.experience.avoided().size != 16) {
-    expect world.now < 1000
-    world.step()
-  }
-
-  expect world.run() == :complete and world.delays().size == 2000
-}
-
-test "a receiver that crashes as the only honest holder of an entry takes that entry with it" {
-  liars = [Liar { receiver: 1, lie: :boast }]
-  scenario = Scenario { ..calm(1), liars, cuts: cuts("r0-r2@0..20 r0-r3@0..20 r0@20..") }
-  var world = Simulator.new(Scenario { ..scenario, give_up: 200 })
-  expect world.run() == :stalled and world.delivered() == 1
-  expect world.receivers.map(receiver => receiver.replica.applied.size) == [1, 1, 0, 0]
-
-  // The stream survives if the clusters allow for the crash as if it were another liar.
-  _ = completed(Scenario {
-    ..scenario,
-    clusters: Clusters { senders: 4, receivers: 5, max_liars: 2 },
-  })
 }
