@@ -123,9 +123,9 @@ messages over src/network.stet. src/summary.stet writes the report.
 ## Latency
 
 With `--latency A..B`, each entry or report between the clusters takes from A to B ticks, in both
-protocols. A and B are from 1 to 1000, `--latency N` means `N..N`, and the default is `3..6`.
-Messages among the receivers always take 1 or 2 ticks. Far apart, entries queue for room in the
-window, which all to all doesn't have to wait for.
+protocols, with each equally likely. The command refuses anything but 1 ≤ A ≤ B ≤ 1000.
+`--latency N` means `N..N`, and the default is `3..6`. Messages among the receivers always take 1 or
+2 ticks. Far apart, entries queue for room in the window, which all to all doesn't have to wait for.
 
 | `tell` with | Mean delay in ticks | All to all's |
 |-|-:|-:|
@@ -183,8 +183,9 @@ a node's name stands for all of its links. NOTES.md has the exact rules.
 - `--max-liars` has to count crashed receivers too. Otherwise the only honest receiver that has a
   delivered entry may crash before it passes it on, and the run stalls:
   `tell --entries 1 --liar r1:boast --cut r0-r2@0..20 --cut r0-r3@0..20 --cut r0@20..`.
-- A receiver that can't reach its peers isn't caught up, even if every sender can reach it. So
-  `tell --cut r0-r3 --cut r1-r3 --cut r2-r3` stalls with r3 having applied nothing.
+- A receiver that can't reach its peers isn't caught up, even if every sender can reach it, as
+  senders keep no delivered entry. So `tell --cut r0-r3 --cut r1-r3 --cut r2-r3` stalls with r3
+  having applied nothing.
 - A sender that can't hear a quorum stalls a run whose stream got through. In
   `tell --receivers 3 --liar r0:mute --cut s0-r1`, every receiver applies every entry, but s0 hears
   only from r2, and so it never discards one.
