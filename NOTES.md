@@ -38,14 +38,14 @@ These add to README.md, which explains their words.
   refused.
 - A sender can be cut off, but it never lies.
 - Neither cluster's own consensus is simulated. The simulator commits the county's entries.
-- The default `--give-up` is the same for clusters of any size. A run stalls even if a cut would have
-  healed later, or messages are still on their way. All to all never gives up.
+- The default `--give-up` is the same for clusters of any size. A run stalls even if a cut would
+  have healed later, or messages are still on their way. All to all never gives up.
 - If every sender has crashed, a complete run may show fewer entries delivered than the stream has.
 - A run ends as unsafe at the very report that makes a sender discard an entry early. The other
   messages that were due in that tick never arrive, but the nodes still make that tick's sends.
 - A cut loses the messages that are sent while it lasts, and not those already on their way.
 - Byte counts are nominal: 304 for an entry with its certificate, and 40 for a receiver's report.
-- In all to all, an entry that never reaches one receiver holds up all of that receiver's later ones.
+- In all to all, an entry that never reaches one receiver holds up all of its later ones.
 - A peer's request for repairs needs no quorum. So a liar can waste traffic among the receivers, up
   to 256 entries for each request.
 - Only memory limits the stream and the clusters. With four nodes a side, an entry takes about 650

@@ -158,8 +158,8 @@ bash, `--cut=s{0..49}-r{0..49}@10..20` parts 50 senders from 50 receivers.
 
 ## Detours
 
-Senders don't usually learn that a node has crashed, so each entry that falls to it waits for a resend.
-With `--detour N`, each sender learns by itself, and there are no new messages.
+Senders don't usually learn that a node has crashed, so each entry that falls to it waits for a
+resend. With `--detour N`, each sender learns by itself, and there are no new messages.
 
 - A sender *weighs* how each entry fared once the stream is a window further on. It *avoids* a link
   while the last two entries that began on it were missed (src/experience.stet).
